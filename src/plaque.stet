@@ -1,4 +1,5 @@
 // The memorial plaque: an inscription carved on a grid of cells, some of them under the lichen.
+import random
 import unicode
 import ./letters { Letter, Letters }
 
@@ -82,4 +83,151 @@ pub fn Plaque.carved_letters(self) -> Letters {
   }
 
   found
+}
+
+pub spec fn times_covered(cells: [Cell], letter: Int) -> Int {
+  cells.count(cell => cell.surface is :covered and cell.letter is some(carved) and carved == letter)
+}
+
+pub fn Plaque.covered_letters(self) -> Letters {
+  claim every letter in 0..26 { result.counts[letter] == times_covered(@cells, letter) }
+
+  var found = Letters {}
+  for at, cell in @cells {
+    invariant every letter in 0..26 { found.counts[letter] == times_covered(@cells[..at], letter) }
+
+    if cell.surface is :covered and cell.letter is some(letter) { found.counts[letter] += 1 }
+  }
+
+  found
+}
+
+pub fn Plaque.lichen_size(self) -> Size { @cells.count(cell => cell.surface is :covered) }
+
+// The patches where the letter is carved and not yet covered.
+pub fn Plaque.patches_offering(self, letter: Letter) -> List<Patch> {
+  var patches = List<Patch>()
+  for at, cell in @cells {
+    if cell.letter == letter and cell.surface is not :covered { patches.push(patch_at(at)) }
+  }
+
+  patches.dedup()
+  patches
+}
+
+pub fn Plaque.cells_in(self, patch: Patch) -> [Cell] {
+  @cells[patch.index * patch_width..(patch.index + 1) * patch_width]
+}
+
+fn patch_at(at: Size) -> Patch { Patch { index: at / patch_width } }
+
+pub spec fn same_inscription(before: [Cell], after: [Cell]) -> Bool {
+  before.size == after.size and every at, cell in before {
+    after[at].glyph == cell.glyph and after[at].letter == cell.letter
+  }
+}
+
+pub fn Plaque.water(edit self, patch: Patch) {
+  claim same_inscription(old @cells, @cells)
+  claim every at, before in old @cells {
+    is_wetted = at / patch_width == patch.index and before.surface is not :covered
+    @cells[at].surface == if is_wetted { Surface.damp } else { before.surface }
+  }
+
+  for at, edit cell in @cells {
+    if patch_at(at) == patch and cell.surface is not :covered { cell.surface = :damp }
+  }
+}
+
+pub fn Plaque.scrub(edit self, patch: Patch) {
+  claim same_inscription(old @cells, @cells)
+  claim every at, before in old @cells {
+    @cells[at].surface
+      == if at / patch_width == patch.index { Surface.scoured } else { before.surface }
+  }
+
+  for at, edit cell in @cells {
+    if patch_at(at) == patch { cell.surface = :scoured }
+  }
+}
+
+// Covers `vigor` more cells, or as many as are open.
+pub fn Plaque.grow(edit self, vigor: Size, edit rng: random.Rng) {
+  claim same_inscription(old @cells, @cells)
+  claim only_spread(old @cells, @cells)
+  claim damp_came_first(old @cells, @cells)
+
+  for _ in 0..vigor {
+    invariant same_inscription(old @cells, @cells)
+    invariant only_spread(old @cells, @cells)
+    invariant damp_came_first(old @cells, @cells)
+
+    at = next_foothold(@cells, edit rng) else return
+    @cells[at].surface = :covered
+  }
+}
+
+// No lichen was lost, and none grew on a scoured cell.
+pub spec fn only_spread(before: [Cell], after: [Cell]) -> Bool {
+  before.size == after.size and every at, cell in before {
+    after[at].surface == cell.surface
+      or (cell.surface is :bare | :damp and after[at].surface is :covered)
+  }
+}
+
+// A dry cell was only covered if no damp one was left.
+pub spec fn damp_came_first(before: [Cell], after: [Cell]) -> Bool {
+  before.size == after.size
+    and (every cell in after { cell.surface is not :damp } or every at, cell in before {
+      if cell.surface is :bare { after[at].surface is :bare }
+    })
+}
+
+// The lichen takes damp cells first, and then creeps out from its edge. If it's fenced in or
+// scrubbed away, a spore settles somewhere new.
+fn next_foothold(cells: [Cell], edit rng: random.Rng) -> Size? {
+  claim if result is some(at) {
+    at < cells.size
+      and (cells[at].surface is :damp
+        or (cells[at].surface is :bare and every cell in cells { cell.surface is not :damp }))
+  }
+
+  pick(cells, edit rng, at => cells[at].surface is :damp)
+    else pick(cells, edit rng, at => cells[at].surface is :bare and touches_lichen(cells, at))
+    else pick(cells, edit rng, at => cells[at].surface is :bare)
+}
+
+// A carved letter holds the rain, so it's likelier to be picked than blank stone.
+fn pick(cells: [Cell], edit rng: random.Rng, is_wanted: fn(Size) -> Bool) -> Size? {
+  claim if result is some(at) { at < cells.size and is_wanted(at) }
+  claim if result is none {
+    every at in 0..cells.size { not is_wanted(at) }
+  }
+
+  var tickets = List<Size>()
+  for at, cell in cells {
+    invariant every ticket in tickets { ticket < at and is_wanted(ticket) }
+    invariant if tickets.is_empty() {
+      every earlier in 0..at { not is_wanted(earlier) }
+    }
+
+    if is_wanted(at) {
+      tickets.grow_by(if cell.letter is none { 1 } else { 3 }, at)
+    }
+  }
+
+  if tickets.is_empty() { return none }
+  tickets[rng.below(tickets.size)]
+}
+
+fn touches_lichen(cells: [Cell], at: Size) -> Bool {
+  column = at % row_width
+  (column > 0 and has_lichen(cells, at - 1))
+    or (column < row_width - 1 and has_lichen(cells, at + 1))
+    or has_lichen(cells, at - row_width)
+    or has_lichen(cells, at + row_width)
+}
+
+fn has_lichen(cells: [Cell], at: Int) -> Bool {
+  cells.get(at) is some(cell) and cell.surface is :covered
 }
