@@ -74,3 +74,10 @@ pub fn Letters.lacking_for(self, text: Str) -> Letters {
 
   lacking
 }
+
+// The letters in alphabetical order, with repeats.
+pub fn Letters.list(self) -> List<Letter> {
+  var all = List<Letter>()
+  for letter, count in @counts { all.grow_by(count, letter) }
+  all
+}

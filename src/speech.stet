@@ -1,0 +1,107 @@
+// How the lichen turns what it means into what it can spell.
+import ./facts { Fact }
+import ./letters { Letters, can_spell, occurrences }
+import ./phrasebook
+import ./search
+
+// All that the lichen would tell if it had the letters. The first fact sets the mood.
+pub type Answer = [Fact; 3]
+
+pub type Reply =
+  | words(clauses: List<Text>)  // There's one for each fact, which is empty if it's left unsaid.
+  | grunt(sound: Text)
+  | silence(lacking: Letters)
+
+pub fn Reply.spoken(self) -> Text {
+  match self {
+    :words(clauses) => sentences(clauses)
+    :grunt(sound) => sentences([sound])
+    :silence(_) => ""
+  }
+}
+
+fn sentences(clauses: [Text]) -> Text {
+  claim every letter in 0..26 {
+    occurrences(result.bytes, letter) == search.total_uses(clauses, letter)
+  }
+
+  var text = ""
+  for at, clause in clauses {
+    invariant every letter in 0..26 {
+      occurrences(text.bytes, letter) == search.total_uses(clauses[..at], letter)
+    }
+
+    if clause.is_empty() { continue }
+    if not text.is_empty() { text.push(' ') }
+    text.add(clause)
+    text.push('.')
+  }
+
+  text
+}
+
+// The reply may leave facts out, but it tells nothing that isn't in the full answer.
+pub spec fn is_faithful(reply: Reply, answer: Answer) -> Bool {
+  match reply {
+    :words(clauses) => is_shortening(clauses, answer)
+    :grunt(sound) => grunts_for(answer).has(sound)
+    :silence(_) => true
+  }
+}
+
+pub spec fn is_shortening(clauses: [Text], answer: Answer) -> Bool {
+  clauses.size == answer.size
+    and every at, clause in clauses { clause == "" or phrasebook.wordings(answer[at]).has(clause) }
+}
+
+// `carved` is all the letters on the plaque. It only helps to choose what to call lacking.
+pub fn reply(answer: Answer, covered: Letters, carved: Letters) -> Reply {
+  claim can_spell(covered, result.spoken().bytes)
+  claim is_faithful(result, answer)
+
+  // If any words can be spelled, the reply is in words, and none are fuller.
+  claim every rival: [Text] {
+    if is_shortening(rival, answer)
+        and search.can_spell_all(covered, rival)
+        and search.total_fullness(rival) > 0 {
+      result is :words(clauses) and search.total_fullness(rival) <= search.total_fullness(clauses)
+    }
+  }
+
+  // A silent lichen can't even grunt, and lacks exactly the letters for something suitable.
+  claim if result is :silence(lacking) {
+    every sound in grunts_for(answer) { not can_spell(covered, sound.bytes) }
+      and any text in suitable(answer) { lacking == covered.lacking_for(text) }
+  }
+
+  choices = answer.map(fact => ways_to_tell(fact))
+  best = search.fullest(choices, covered) else panic("saying nothing takes no letters")
+  if best.fullness > 0 { return :words(best.picks) }
+
+  for sound in grunts_for(answer) {
+    if covered.after_spelling(sound) is not none { return :grunt(sound) }
+  }
+
+  goal = nearest(suitable(answer), covered, carved) else panic("every fact has wordings")
+  :silence(covered.lacking_for(goal))
+}
+
+fn ways_to_tell(fact: Fact) -> List<Text> {
+  var ways = copy phrasebook.wordings(fact)
+  ways.push("")
+  ways
+}
+
+pub fn grunts_for(answer: Answer) -> [Text] { phrasebook.grunts(answer[0].feeling) }
+
+// Any one of these would do as a reply.
+pub fn suitable(answer: Answer) -> List<Text> {
+  answer.flat_map(fact => phrasebook.wordings(fact)) + grunts_for(answer)
+}
+
+// The text that needs the fewest more letters, preferring those that the plaque can supply.
+fn nearest(texts: [Text], covered: Letters, carved: Letters) -> Text? {
+  claim if result is some(text) { texts.has(text) }
+
+  texts.min_by(text => (carved.lacking_for(text).total(), covered.lacking_for(text).total()))
+}
