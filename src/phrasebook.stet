@@ -1,7 +1,7 @@
 // The lichen's many ways of saying each thing.
 //
-// Every wording has to be true of its fact when it stands alone, and say nothing on any other
-// subject. That's what keeps a short answer honest: it's built from whole wordings, and never by
+// Every wording has to be true of its fact when it stands alone, whatever else is true that
+// day. That's what keeps a short answer honest: it's built from whole wordings, and never by
 // dropping words such as "no" from a longer one.
 import ./facts { Fact, Feeling }
 import ./pattern
@@ -97,6 +97,128 @@ fn patterns(fact: Fact) -> Str {
       (hot|heat|i bake|i roast)
       (so|too|it is|it is too) hot
       the (stone|wall) is (hot|an oven) (and i curl|and i crisp at the edges|)
+      """
+    :works_roaring => """
+      (din|roar|clang|noise|toil|it roars)
+      (the|) (mill|furnace) (roars|thunders|never sleeps)
+      (the|) (hammers|engines) (pound|shake my wall) (all night|day and night|)
+      the mill eats (coal|coal and men) (and is never full|)
+      """
+    :works_failing => """
+      (less din|less work|slow mill|debt|it ails)
+      (the|) (mill|furnace) (ails|slows|coughs|is tired|falters)
+      (the|) (hammers|engines) (miss a beat|grow slow) (like an old heart|)
+      """
+    :works_shut => """
+      (shut|idle|closed|no din|no work|locked)
+      (the|) (mill|gate) (is|) (shut|chained|locked)
+      the (mill|furnace) (has stopped|is silent) (and my wall is still|and i can hear myself grow|)
+      """
+    :works_ruined => """
+      (ruin|rust|rot|wreck|no roof|rubble)
+      (the|) mill (rots|rusts|falls in|is a ruin)
+      (nettles|birches|weeds) (stand|clock in) (at the mill|where the men stood)
+      the mill is (rust|ribs) and (crows|pigeons)
+      """
+    :works_homes => """
+      (homes|flats|lofts|new roof|tenants)
+      (the|) mill is (homes|flats) (now|)
+      (babies|people|cats) (sleep|dream) (in the mill|where the hammers fell|where the furnace stood)
+      """
+    :town_crowded => """
+      (men|boots|crowds|busy|feet|throng)
+      (many|so many|a tide of) (men|boots|caps|feet)
+      (a thousand|ten thousand) (boots|caps) (go by|pass me) (at dawn|at the whistle|)
+      """
+    :town_leaving => """
+      (men go|they go|some go|fewer|exodus)
+      (folk|people|the young) (leave|drift off) (one by one|on the early train|)
+      (each|every) year (more|a few more) (doors stay shut|windows go dark)
+      """
+    :town_empty => """
+      (few|empty|hush|deserted|few stay)
+      (few|so few|hardly any) (feet|people|steps) (now|)
+      the (lane|street|town) is (so empty|so hushed) (that a fox has the run of it|)
+      """
+    :town_returning => """
+      (kids|prams|voices|chatter|new faces)
+      (folk|people|children) (return|are back|have come home)
+      (children|kids) (run|shout|chalk suns) in the (lane|street) (again|and not one coughs|)
+      """
+    :dead_mourned => """
+      (tears|grief|loss|sobs|widows|they mourn)
+      (widows|mothers|sons) (weep|mourn) (here|for the dead|)
+      (a widow|a mother) (comes to touch|still touches) (the stone|one letter) (on sundays|)
+      """
+    :dead_fading => """
+      (names fade|grief thins|less grief|few mourn|rare tears)
+      (the dead|the lost|their faces) (fade|grow faint|slip from mind) (a little|year by year|)
+      the wreath (is|gets) smaller (each year|)
+      """
+    :dead_forgotten => """
+      (unread|forgotten|no tears|unmourned|no roses)
+      (no one|nobody|none) (else reads|but you reads) (this|the stone|the stone now)
+      the dead (have|are left with) (only|just) (us|you and me|you and a lichen)
+      """
+    :dead_remembered => """
+      (roses|honor|recalled|remembered|not forgotten)
+      (the dead|the lost) are (known|named|spoken of) again
+      (someone|a child|a stranger) (left roses|asked who they were|read the stone aloud to the dead)
+      """
+    :scrubbed => """
+      (sore|hurt|torn|i ache|i smart|scraped)
+      (you|your brush) (hurt|tore|scoured) me
+      i (am sore|still ache) where (you scrubbed|the brush went) (but i forgive you|and i miss those letters|)
+      """
+    :watered => """
+      (i drank|sated|fed|tended|slaked|thanks)
+      (you|your hand) (fed|watered|tended) me
+      you (gave|brought) me water (and i drank|and i will turn it into words|)
+      """
+    :untended => """
+      (alone|i wait|i sit|let be|untended|unfed)
+      i (am|was) (let be|left alone|left to myself)
+      (no one|no hand) tends me(, so i wait|, but i am good at waiting|)
+      """
+    :speck => """
+      (a dot|tiny|wee|a mote|speck|a spot)
+      i am (a|just a|only a) (dot|mote|speck) (on stone|with a lot on its mind|)
+      """
+    :small => """
+      (small|little|a stain|a coin|not big)
+      i am (small|little|a stain|coin sized) (yet|but i hold on|and made of borrowed letters|)
+      """
+    :middling => """
+      (a mat|a hand|a saucer|half grown|fair size)
+      i am (a saucer|a hand|a palm) (wide|across) (now|and all of it listens|)
+      i am two lives in one (coat|skin), (a hand wide|half grown)
+      """
+    :broad => """
+      (wide|vast|big|broad|a map|not small)
+      i am (wide|vast|broad) (now|as a map|)
+      i am a (wide|broad) (green|slow green) (country|shawl) (laid over their words|and every letter is a mouth|)
+      """
+    :you_young => """
+      (child|a tot|kid|you, new|young one)
+      you are (so|) (new|young|a child) (and quick|and stand on tiptoe to see me|)
+      """
+    :you_grown => """
+      (you, tall|adult|you grew|tall one)
+      you (are tall|are grown|got tall) (now|and still you come|and still you stop for me|)
+      """
+    :you_old => """
+      (old one|elder|you, old|old friend|old pal)
+      you are (old|grey|slow) (now|like me|and creased, and more like me each time|)
+      """
+    :goodbye => """
+      (bye|adieu|so long|farewell|go well|rest|ta ta)
+      (go|rest) (gently|softly|easy)( now|, dear one|)
+      (goodbye|farewell), and thank you for (asking|the talk|stopping to ask)
+      """
+    :will_remember => """
+      (i stay|i remain|i keep you|i hold on|i last)
+      i (will|shall) (keep|remember|hold) you (too|always|with the others|)
+      i (will|shall) (spell|say) your name (to the stone|when i have grown the letters)
       """
   }
 }

@@ -42,6 +42,20 @@ const telltales: List<(Text, List<Fact>)> = [
   ("cold frost ice icy", [:cold]),
   ("warm", [:mild, :hot]),
   ("hot heat", [:hot]),
+  ("din work roars", [:works_roaring, :works_failing]),
+  ("ruin rust", [:works_ruined]),
+  ("homes flats", [:works_homes]),
+  ("crowds busy many", [:town_crowded]),
+  ("empty deserted", [:town_empty]),
+  ("tears grief mourn", [:dead_mourned, :dead_fading]),
+  ("forgotten", [:dead_forgotten]),
+  ("roses remembered", [:dead_remembered]),
+  ("sore hurt brush ache", [:scrubbed]),
+  ("water watered tended", [:watered]),
+  ("alone", [:untended]),
+  ("tiny dot", [:speck]),
+  ("big vast broad", [:broad]),
+  ("tall adult", [:you_grown]),
 ]
 
 test "a wording only affirms what its fact implies, and only denies what it rules out" {
