@@ -231,3 +231,15 @@ fn touches_lichen(cells: [Cell], at: Size) -> Bool {
 fn has_lichen(cells: [Cell], at: Int) -> Bool {
   cells.get(at) is some(cell) and cell.surface is :covered
 }
+
+// Ends the effects of watering and scrubbing.
+pub fn Plaque.dry_out(edit self) {
+  claim same_inscription(old @cells, @cells)
+  claim every at, before in old @cells {
+    @cells[at].surface == if before.surface is :covered { Surface.covered } else { Surface.bare }
+  }
+
+  for edit cell in @cells {
+    if cell.surface is not :covered { cell.surface = :bare }
+  }
+}

@@ -1,0 +1,145 @@
+// One life's visits to the lichen.
+import random
+import ./facts { Fact }
+import ./history { VisitNumber }
+import ./letters { occurrences }
+import ./plaque { Patch, Plaque, same_inscription, times_covered }
+import ./speech { Answer, Reply }
+
+pub const chores_per_visit = 3
+
+pub type Topic = weather | town | itself | farewell
+pub type Chore = water | scrub
+pub type Refusal = out_of_daylight | already_done | already_covered | no_more_visits
+
+pub type Game {
+  pub readonly plaque: Plaque,
+  pub readonly visit: VisitNumber = 0,
+  pub readonly chores_left: Size = chores_per_visit,
+  // The cells of lichen that were scrubbed off in this visit, which take root again elsewhere.
+  pub readonly crumbs: Size = 0,
+  last_chore: Chore? = none,
+  rng: random.Rng,
+}
+
+pub fn Game.new(take carved: Plaque, seed: Int) -> Game {
+  var rng = random.new(seed)
+  carved.grow(history.visits[0].vigor, edit rng)
+  Game { plaque: carved, rng }
+}
+
+pub fn Game.is_last_visit(self) -> Bool { @visit == history.visit_count - 1 }
+
+pub fn Game.full_answer(self, topic: Topic) -> Answer {
+  // It doesn't contradict itself, so no part of it can contradict the whole.
+  claim result[0].subject != result[1].subject
+    and result[0].subject != result[2].subject
+    and result[1].subject != result[2].subject
+
+  you = visitor_fact(history.age(@visit))
+  match topic {
+    :weather => history.visits[@visit].weather
+    :town => history.visits[@visit].town
+    :itself => [care_fact(@last_chore), size_fact(@plaque.lichen_size()), you]
+    :farewell => [:goodbye, you, :will_remember]
+  }
+}
+
+table care_fact(last_chore: Chore?) -> Fact {
+  none         => :untended
+  some(:water) => :watered
+  some(:scrub) => :scrubbed
+}
+
+table size_fact(cells: Size) -> Fact {
+  0..=14   => :speck
+  15..=49  => :small
+  50..=109 => :middling
+  else     => :broad
+}
+
+table visitor_fact(age: Int) -> Fact {
+  0..=17  => :you_young
+  18..=64 => :you_grown
+  else    => :you_old
+}
+
+pub fn Game.ask(self, topic: Topic) -> Reply {
+  // No reply uses a letter more often than the lichen covers it.
+  claim every letter in 0..26 {
+    occurrences(result.spoken().bytes, letter) <= times_covered(@plaque.cells, letter)
+  }
+
+  claim speech.is_faithful(result, @full_answer(topic))
+
+  speech.reply(@full_answer(topic), @plaque.covered_letters(), @plaque.carved_letters())
+}
+
+fn Game.refusal(self, chore: Chore, patch: Patch) -> Refusal? {
+  if @is_last_visit() { return :no_more_visits }
+  if @chores_left == 0 { return :out_of_daylight }
+
+  cells = @plaque.cells_in(patch)
+  match chore {
+    :water if cells.all(cell => cell.surface is :covered) => :already_covered
+    :water if cells.all(cell => cell.surface is :covered | :damp) => :already_done
+    :scrub if cells.all(cell => cell.surface is :scoured) => :already_done
+    else => none
+  }
+}
+
+pub fn Game.tend(edit self, chore: Chore, patch: Patch) {
+  claim if fails { identical(self, old self) }
+  claim same_inscription(old @plaque.cells, @plaque.cells)
+
+  // The lichen loses only what's scrubbed.
+  claim every at, before in old @plaque.cells {
+    is_scrubbed = chore is :scrub and at / plaque.patch_width == patch.index
+    if before.surface is :covered and not is_scrubbed { @plaque.cells[at].surface is :covered }
+  }
+
+  if @refusal(chore, patch) is some(reason) { fail reason }
+  @chores_left -= 1
+  match chore {
+    :water => {
+      @plaque.water(patch)
+      @last_chore = :water
+    }
+    :scrub => {
+      loosened = @plaque.cells_in(patch).count(cell => cell.surface is :covered)
+      @plaque.scrub(patch)
+      @crumbs += loosened
+      if loosened > 0 { @last_chore = :scrub }
+    }
+  }
+}
+
+pub fn Game.pass_decade(edit self) {
+  require not @is_last_visit()
+
+  claim same_inscription(old @plaque.cells, @plaque.cells)
+
+  // The lichen keeps what it has, and stays off what was scrubbed.
+  claim every at, before in old @plaque.cells {
+    if before.surface is :covered { @plaque.cells[at].surface is :covered }
+  }
+
+  claim every at, before in old @plaque.cells {
+    if before.surface is :scoured { @plaque.cells[at].surface is :bare }
+  }
+
+  // It takes all that was watered, or else nothing that wasn't.
+  claim every at, before in old @plaque.cells {
+    if before.surface is :damp { @plaque.cells[at].surface is :covered }
+  }
+    or every at, before in old @plaque.cells {
+      if before.surface is :bare { @plaque.cells[at].surface is :bare }
+    }
+
+  @visit += 1
+  @plaque.grow(history.visits[@visit].vigor + @crumbs, edit @rng)
+  @plaque.dry_out()
+  if @chores_left == chores_per_visit { @last_chore = none }
+  @chores_left = chores_per_visit
+  @crumbs = 0
+}

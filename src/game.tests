@@ -1,0 +1,80 @@
+const inscription = "In memory of the men and women of this mill who gave their working days"
+
+fn new_game(seed: Int) -> Game {
+  Game.new(Plaque.carve(inscription) else panic("it has letters"), seed)
+}
+
+fn Game.living_patch(self) -> Patch {
+  at = @plaque.cells.find_where(cell => cell.surface is :covered) else panic("there's no lichen")
+  Patch { index: at / plaque.patch_width }
+}
+
+test "there's daylight for three chores in each visit" {
+  var game = new_game(1)
+  for index in 0..3 { game.tend(:scrub, Patch { index }) }
+  expect game.tend(:scrub, Patch { index: 3 }) fails :out_of_daylight
+  game.pass_decade()
+  game.tend(:scrub, Patch { index: 3 })
+}
+
+test "a chore that would change nothing is refused" {
+  var game = new_game(1)
+  patch = Patch { index: 0 }
+  chore = each(Chore.all)
+  game.tend(chore, patch)
+  expect game.tend(chore, patch) fails :already_done
+  game.pass_decade()
+  if chore is :water { expect game.tend(:water, patch) fails :already_covered }
+}
+
+test "there's no tending on the last visit" {
+  var game = new_game(1)
+  for _ in 0..9 { game.pass_decade() }
+  expect game.tend(each(Chore.all), Patch { index: 0 }) fails :no_more_visits
+}
+
+test "what's scrubbed off grows back elsewhere" (seed: Int) {
+  var scrubbed = new_game(seed), left_alone = new_game(seed)
+  scrubbed.tend(:scrub, scrubbed.living_patch())
+  expect scrubbed.plaque.lichen_size() < left_alone.plaque.lichen_size()
+  for _ in 0..2 {
+    scrubbed.pass_decade()
+    left_alone.pass_decade()
+    expect scrubbed.plaque.lichen_size() == left_alone.plaque.lichen_size()
+  }
+}
+
+test "the lichen remembers its care until a visit goes by without any" {
+  var game = new_game(1)
+  expect game.full_answer(:itself) == [:untended, :speck, :you_young]
+  (chore, felt) = each((Chore.scrub, Fact.scrubbed), (Chore.water, Fact.watered))
+  game.tend(chore, game.living_patch())
+  game.pass_decade()
+  expect game.full_answer(:itself) == [felt, :speck, :you_grown]
+  game.pass_decade()
+  expect game.full_answer(:itself) == [:untended, :small, :you_grown]
+}
+
+type PatchIndex = Int where 0 <= it < 18
+type Move = tend(Chore, PatchIndex) | wait | ask(Topic)
+
+test "however it's tended, each letter of a reply can be crossed off the plaque" (
+  seed: Int,
+  moves: List<Move>,
+) {
+  var game = new_game(seed)
+  for move in moves {
+    match move {
+      :tend(chore, index) => game.tend(chore, Patch { index }) catch _ {}
+      :wait => if not game.is_last_visit() { game.pass_decade() }
+      :ask(topic) => {
+        var unused =
+          game.plaque.cells.filter(cell => cell.surface is :covered).map(cell => cell.glyph)
+        for char in game.ask(topic).spoken().upper_ascii().chars {
+          if char is ' ' | ',' | '.' { continue }
+          _ = unused.remove(unused.find("{char}") else panic("{char} is used too often"))
+        }
+      }
+    }
+  }
+}
