@@ -1,0 +1,54 @@
+// Works out what the player wants from a line of ordinary words.
+import unicode
+import ./game { Chore, Topic }
+import ./letters { Letter }
+
+pub type Command =
+  | ask(Topic)
+  | tend(Chore, patch_names: List<Text>)
+  | find(Letter?)
+  | look
+  | wait
+  | help
+  | quit
+  | blank
+  | unknown
+
+pub fn parse(line: Str) -> Command {
+  if line.trim() == "?" { return :help }
+
+  lowered = unicode.lower(line)
+  words = unicode
+    .split_where(lowered, char => not (unicode.is_letter(char) or char.is_digit()))
+    .filter(word => not word.is_empty())
+  match words {
+    [] => :blank
+    ["water", ..] => :tend(:water, patch_names(words[1..]))
+    ["scrub", ..] => :tend(:scrub, patch_names(words[1..]))
+    ["find", word] if word.size == 1 => :find(letters.letter_of(word[0]))
+    ["find", ..] => :find(none)
+    ["look", ..] | ["letters"] => :look
+    ["help", ..] => :help
+    // These can't be undone, so a question that begins with "wait" mustn't count.
+    ["wait" | "next"] | ["wait", "a", "decade"] | ["wait", "ten" | "10", "years"] => :wait
+    ["quit" | "exit" | "bye" | "goodbye"] => :quit
+    else => if topic_of(words) is some(topic) { :ask(topic) } else { :unknown }
+  }
+}
+
+fn patch_names(words: [Str]) -> List<Text> {
+  words.filter(word => word is not "and" | "patch" | "patches").map(word => "{word}")
+}
+
+// The first topic that matches wins, since any question may have "you" in it.
+const cues: List<(Topic, Text)> = [
+  (:weather, "weather air sky rain raining sun sunny snow snowing fog foggy mist wind windy"),
+  (:weather, "cold warm hot smoke smog soot"),
+  (:town, "town mill factory works chimneys people workers men women children folk street lane"),
+  (:town, "news dead died memorial plaque names"),
+  (:itself, "you your yourself itself self lichen me hello hi"),
+]
+
+fn topic_of(words: [Str]) -> Topic? {
+  cues.first_where(cue => cue.1.words().any(word => words.has(word))).map(cue => cue.0)
+}

@@ -1,0 +1,28 @@
+test "questions are asked in ordinary words" {
+  expect parse(each("weather", "How's the WEATHER?", "are you cold")) == :ask(:weather)
+  expect parse(each("ask about the town", "What do you make of the mill?")) == :ask(:town)
+  expect parse(each("itself", "How are you?", "hello")) == :ask(:itself)
+  expect parse("what is six times nine") == :unknown
+}
+
+test "a chore takes any number of patches" {
+  expect parse("Water B2, and c3") == :tend(:water, ["b2", "c3"])
+  expect parse("scrub patch a1") == :tend(:scrub, ["a1"])
+  expect parse("scrub") == :tend(:scrub, [])
+}
+
+test "find takes one letter" {
+  expect parse("find C") == :find(2)
+  expect parse(each("find", "find 7", "find cat", "find a b")) == :find(none)
+}
+
+test "a question doesn't pass ten years or end the game by accident" {
+  expect parse("Wait, is it raining?") == :ask(:weather)
+  expect parse("quit the mill, did they?") == :ask(:town)
+  expect parse(each("wait", "Wait ten years.")) == :wait
+  expect parse("Goodbye!") == :quit
+}
+
+expect parse(" ") == :blank
+expect parse("?") == :help
+expect parse("look at the plaque") == :look
