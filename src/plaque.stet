@@ -76,6 +76,8 @@ pub fn Plaque.patch_named(self, name: Str) -> Patch? {
   Patch { index: (Int(row) - 1) * patches_per_row + column }
 }
 
+pub fn Plaque.last_patch(self) -> Patch { patch_at(@cells.size - 1) }
+
 pub fn Plaque.carved_letters(self) -> Letters {
   var found = Letters {}
   for cell in @cells {

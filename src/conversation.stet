@@ -1,0 +1,126 @@
+// Turns each line from the player into a page of text.
+import ./command
+import ./game { Chore, Game, Refusal }
+import ./narrator { Page }
+import ./plaque { Patch }
+
+pub const usual_inscription = "In grateful memory of the sixty-four men, women and boys of "
+  + "Blackwater Iron Mill who died in the great furnace fire of July 1911. They gave their breath "
+  + "so that this town might prosper. Quiet be their sleep."
+
+pub type Outcome = goes_on | ended
+
+pub fn introduction() -> Page {
+  var page = Page {}
+  page.say("THE LICHEN LEARNS TO TALK")
+  page.skip_line()
+  page.say(
+    "By the gate of the iron mill there is a memorial plaque. Whatever grows on it will have only "
+      + "those letters to speak with, so be generous."
+  )
+  page.skip_line()
+  page.say("What does it say? Type one line, or press Enter for the usual words.")
+  page
+}
+
+pub fn first_visit(state: Game) -> Page {
+  var page = Page {}
+  page.show_arrival(state)
+  page.skip_line()
+  show_commands(edit page)
+  page
+}
+
+pub fn respond(edit state: Game, line: Str, edit page: Page) -> Outcome {
+  match command.parse(line) {
+    :ask(topic) => page.show_reply(state, topic)
+    :tend(chore, names) => tend(edit state, chore, names, edit page)
+    :find(_) => {}
+    :look => page.show_plaque(state)
+    :help => show_help(edit page)
+    :blank => {}
+    :unknown =>
+      page.say("The lichen knows only the weather, the town and itself. (Or try \"help\".)")
+    :wait if not state.is_last_visit() => {
+      state.pass_decade()
+      page.show_arrival(state)
+    }
+    :wait | :quit => {
+      show_parting(state, edit page)
+      return :ended
+    }
+  }
+
+  :goes_on
+}
+
+fn show_commands(edit page: Page) {
+  page.say("Ask it about the weather, the town or itself. Or:")
+  page.lines.append([
+    "  water B2    it will grow on that patch first",
+    "  scrub B2    clear that patch, and the crumbs take root elsewhere",
+    "  wait        come back in ten years",
+    "  look, help, quit",
+  ])
+}
+
+fn show_help(edit page: Page) {
+  show_commands(edit page)
+  page.skip_line()
+  page.say(
+    "The lichen can use each letter it covers once in a reply. It grows only so much in a decade, "
+      + "and more as the air clears, so water the letters it needs and scrub off the ones it can "
+      + "spare. Each visit has daylight for {game.chores_per_visit} chores, and talk is free."
+  )
+}
+
+fn tend(edit state: Game, chore: Chore, names: [Text], edit page: Page) {
+  // One mistyped name cancels the whole line, since scrubbing can't be undone.
+  patches = names.filter_map(name => state.plaque.patch_named(name))
+  if patches.is_empty() or patches.size < names.size {
+    last = state.plaque.last_patch().name()
+    page.say("Name a patch from A1 to {last}, as in \"{chore.name} C1\".")
+    return
+  }
+
+  for patch in patches {
+    size_before = state.plaque.lichen_size()
+    state.tend(chore, patch) catch refusal {
+      page.say(refusal_text(refusal, chore, patch))
+      continue
+    }
+
+    done = chore_text(chore, patch, state.plaque.lichen_size() < size_before)
+    page.say("{done} ({state.chores_left.with_noun("chore", "chores")} left)")
+  }
+}
+
+fn chore_text(chore: Chore, patch: Patch, has_shrunk: Bool) -> Text {
+  match chore {
+    :water => "You water {patch.name()}. The lichen will make for the damp."
+    :scrub if has_shrunk => "You scrub {patch.name()}. The crumbs will take root elsewhere."
+    :scrub => "You scrub {patch.name()}. Nothing will settle there this decade."
+  }
+}
+
+fn refusal_text(refusal: Refusal, chore: Chore, patch: Patch) -> Text {
+  match refusal {
+    :out_of_daylight => "It's too dark now to {chore.name} {patch.name()}. That will have to wait."
+    :already_done => "There's no need to {chore.name} {patch.name()} again today."
+    :already_covered => "The lichen already covers all of {patch.name()}."
+    :no_more_visits => "You are past chores now. Stay and talk, and then say \"goodbye\"."
+  }
+}
+
+fn show_parting(state: Game, edit page: Page) {
+  page.show_reply(state, :farewell)
+  page.skip_line()
+  page.say(
+    if state.is_last_visit() {
+      "Your granddaughter comes back and asks who you were talking to. You tell her. After a while, "
+        + "she unscrews her water bottle."
+    } else {
+      "You go off down the lane, and leave the plaque to the weather."
+    }
+  )
+}

@@ -1,0 +1,107 @@
+// Puts what happens into prose.
+import unicode
+import unicode/wrapping
+import ./facts { Feeling }
+import ./game { Game, Topic }
+import ./history
+import ./letters { Letters }
+import ./picture
+
+const page_width = 76.0
+
+pub data Page { lines: List<Text> = [] }
+
+pub fn Page.say(edit self, prose: Str, indent: Str = "") {
+  width = page_width - F64(indent.size)
+  for line in wrapping.at_spaces(prose, width, text => F64(unicode.display_width(text))) {
+    @lines.push("{indent}{line}")
+  }
+}
+
+pub fn Page.skip_line(edit self) { @lines.push("") }
+
+pub fn Page.show_arrival(edit self, state: Game) {
+  @say("~ {history.year(state.visit)}. You are {history.age(state.visit)}. ~")
+  @say(history.visits[state.visit].scene)
+  @skip_line()
+  @show_plaque(state)
+}
+
+pub fn Page.show_plaque(edit self, state: Game) {
+  @lines.append(picture.draw(state.plaque))
+  @lines.push("      {picture.legend}")
+  @skip_line()
+  covered = state.plaque.covered_letters()
+  @say(if covered.total() == 0 { "It covers no letters." } else { "Its letters: {tally(covered)}" })
+}
+
+pub fn Page.show_reply(edit self, state: Game, topic: Topic) {
+  reply = state.ask(topic)
+  match reply {
+    :silence(lacking) => {
+      @say("{question(topic)} The lichen strains, but no sound comes. It lacks {listed(lacking)}.")
+      return
+    }
+    :grunt(_) => @say("{question(topic)} {grunting(state.full_answer(topic)[0].feeling)}")
+    :words(_) => @say("{question(topic)} {speaking(Letters.in_text(reply.spoken()).total())}")
+  }
+
+  @say("\"{reply.spoken()}\"", indent: "    ")
+}
+
+table question(topic: Topic) -> Str {
+  :weather  => "You ask about the weather."
+  :town     => "You ask about the town."
+  :itself   => "You ask how it is."
+  :farewell => "You say goodbye."
+}
+
+table grunting(feeling: Feeling) -> Str {
+  :pained  => "The lichen manages a pained noise."
+  :wistful => "The lichen manages a wistful noise."
+  :content => "The lichen manages a contented noise."
+}
+
+table speaking(letters_used: Int) -> Str {
+  0..=7   => "With enormous effort, the lichen speaks."
+  8..=19  => "The lichen counts out its letters like small change."
+  20..=39 => "The lichen considers, and replies."
+  40..=69 => "The lichen has been saving this up."
+  else    => "The lichen answers easily, with all the time in the world."
+}
+
+// As in "a e×3 t".
+fn tally(stock: Letters) -> Text {
+  var entries = List<Text>()
+  for letter, count in stock.counts {
+    name = letters.capital(letter).lower_ascii()
+    if count > 0 {
+      entries.push(if count == 1 { "{name}" } else { "{name}×{count}" })
+    }
+  }
+
+  entries.join(" ")
+}
+
+// As in "a C, 2 O's and an S".
+fn listed(stock: Letters) -> Text {
+  var entries = List<Text>()
+  for letter, count in stock.counts {
+    name = letters.capital(letter)
+    article = if "AEFHILMNORSX".contains("{name}") { "an" } else { "a" }
+    if count > 0 {
+      entries.push(if count == 1 { "{article} {name}" } else { "{count} {name}'s" })
+    }
+  }
+
+  series(entries)
+}
+
+fn series(items: [Text]) -> Text {
+  if items.size < 2 { return items.join("") }
+  "{items[..items.size - 1].join(", ")} and {items[items.size - 1]}"
+}
+
+expect tally(Letters.in_text("tee ae")) == "a e×3 t"
+expect listed(Letters.in_text("h")) == "an H"
+expect listed(Letters.in_text("coos")) == "a C, 2 O's and an S"
