@@ -35,7 +35,8 @@ pub fn respond(edit state: Game, line: Str, edit page: Page) -> Outcome {
   match command.parse(line) {
     :ask(topic) => page.show_reply(state, topic)
     :tend(chore, names) => tend(edit state, chore, names, edit page)
-    :find(_) => {}
+    :find(some(letter)) => page.say(narrator.place_of(state.plaque, letter))
+    :find(none) => page.say("Name one letter, as in \"find S\".")
     :look => page.show_plaque(state)
     :help => show_help(edit page)
     :blank => {}
@@ -59,6 +60,7 @@ fn show_commands(edit page: Page) {
   page.lines.append([
     "  water B2    it will grow on that patch first",
     "  scrub B2    clear that patch, and the crumbs take root elsewhere",
+    "  find S      see where a letter lies bare",
     "  wait        come back in ten years",
     "  look, help, quit",
   ])

@@ -52,3 +52,9 @@ test "quitting says goodbye, and reads no more" with scenarios {
   expect printed.contains("You say goodbye.")
   expect not printed.contains("You ask")
 }
+
+test "the narrator says where to find what's lacking" with scenarios {
+  printed = transcript(["Ow", "scrub c1 d1", "weather", "find z"])
+  expect printed.contains("It lacks an O and a W. O lies bare in C1. W lies bare in D1.")
+  expect printed.ends_with("The plaque has no Z.")
+}

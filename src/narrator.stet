@@ -4,10 +4,13 @@ import unicode/wrapping
 import ./facts { Feeling }
 import ./game { Game, Topic }
 import ./history
-import ./letters { Letters }
+import ./letters { Letter, Letters }
 import ./picture
+import ./plaque { Plaque }
+import ./speech { Answer, Reply }
 
 const page_width = 76.0
+const places_named = 6
 
 pub data Page { lines: List<Text> = [] }
 
@@ -37,16 +40,45 @@ pub fn Page.show_plaque(edit self, state: Game) {
 
 pub fn Page.show_reply(edit self, state: Game, topic: Topic) {
   reply = state.ask(topic)
-  match reply {
-    :silence(lacking) => {
-      @say("{question(topic)} The lichen strains, but no sound comes. It lacks {listed(lacking)}.")
-      return
-    }
-    :grunt(_) => @say("{question(topic)} {grunting(state.full_answer(topic)[0].feeling)}")
-    :words(_) => @say("{question(topic)} {speaking(Letters.in_text(reply.spoken()).total())}")
-  }
+  @say("{question(topic)} {manner(reply, state.full_answer(topic))}")
+  if reply is not :silence(_) { @say("\"{reply.spoken()}\"", indent: "    ") }
 
-  @say("\"{reply.spoken()}\"", indent: "    ")
+  // Advice is no use once there's no more tending to do.
+  if topic is not :farewell and not state.is_last_visit() {
+    @show_advice(state.plaque, state.full_answer(topic), reply)
+  }
+}
+
+fn Page.show_advice(edit self, stone: Plaque, answer: Answer, reply: Reply) {
+  if reply is :silence(lacking) { return @say(whereabouts(stone, lacking)) }
+
+  clauses: List<Text> = if reply is :words(told) { told } else { List.filled(answer.size, "") }
+  wanted = speech.wish(answer, clauses, stone.covered_letters(), stone.carved_letters()) else return
+  @say("It could say more if it gained {listed(wanted)}. {whereabouts(stone, wanted)}")
+}
+
+fn whereabouts(stone: Plaque, wanted: Letters) -> Text {
+  Set.of(wanted.list()).map(letter => place_of(stone, letter)).join(" ")
+}
+
+pub fn place_of(stone: Plaque, letter: Letter) -> Text {
+  name = letters.capital(letter)
+  if stone.carved_letters().counts[letter] == 0 { return "The plaque has no {name}." }
+
+  patches = stone.patches_offering(letter)
+  if patches.is_empty() { return "It already covers every {name}." }
+
+  var places = patches.first_items(places_named).map(patch => patch.name())
+  if patches.size > places_named { places.push("elsewhere") }
+  "{name} lies bare in {series(places)}."
+}
+
+fn manner(reply: Reply, answer: Answer) -> Text {
+  match reply {
+    :silence(lacking) => "The lichen strains, but no sound comes. It lacks {listed(lacking)}."
+    :grunt(_) => grunting(answer[0].feeling)
+    :words(_) => speaking(Letters.in_text(reply.spoken()).total())
+  }
 }
 
 table question(topic: Topic) -> Str {

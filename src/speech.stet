@@ -86,6 +86,24 @@ pub fn reply(answer: Answer, covered: Letters, carved: Letters) -> Reply {
   :silence(covered.lacking_for(goal))
 }
 
+// The fewest letters that would let one clause grow fuller while the others stay as they are.
+// Returns none if the plaque has no such letters.
+pub fn wish(answer: Answer, clauses: [Text], covered: Letters, carved: Letters) -> Letters? {
+  var fuller = List<Text>()
+  for at, fact in answer {
+    for wording in phrasebook.wordings(fact) {
+      if search.fullness(wording) <= search.fullness(clauses[at]) { continue }
+      fuller.push(sentences(clauses[..at] + [wording] + clauses[at + 1..]))
+    }
+  }
+
+  // Of those that are equally near, the longest wins.
+  fuller.sort_by(text => -text.size)
+  goal = try nearest(fuller, covered, carved)
+  if carved.after_spelling(goal) is none { return none }
+  covered.lacking_for(goal)
+}
+
 fn ways_to_tell(fact: Fact) -> List<Text> {
   var ways = copy phrasebook.wordings(fact)
   ways.push("")

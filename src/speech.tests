@@ -37,3 +37,31 @@ test "the letters that it lacks are enough to break its silence" (
   added = lacking.list().map(letter => "{letters.capital(letter)}").join("")
   expect said(answer, covered + added) != ""
 }
+
+fn clauses_from(answer: Answer, covered: Letters) -> List<Text> {
+  if reply(answer, covered, covered) is :words(clauses) { clauses } else { ["", "", ""] }
+}
+
+test "the letters that it wishes for make its reply fuller" (
+  answer: Answer,
+  owned: List<letters.Letter>,
+) {
+  var covered = Letters {}
+  for letter in owned { covered.counts[letter] += 1 }
+  before = clauses_from(answer, covered)
+  wanted = wish(answer, before, covered, Letters { counts: [999; 26] }) else {
+    expect before == clauses_from(answer, Letters { counts: [999; 26] })
+    return
+  }
+
+  for letter in wanted.list() { covered.counts[letter] += 1 }
+  after = clauses_from(answer, covered)
+  expect after.sum(text => search.fullness(text)) > before.sum(text => search.fullness(text))
+}
+
+test "it wishes only for letters that the plaque has" {
+  covered = Letters.in_text("fog")
+  expect wish(smog, ["", "fog", ""], covered, covered) is none
+  expect wish(smog, ["", "fog", ""], covered, Letters.in_text("fog cold"))
+    == Letters.in_text("cold")
+}
