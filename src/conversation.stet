@@ -58,7 +58,7 @@ pub fn respond(edit state: Game, line: Str, edit page: Page) -> Outcome {
 fn show_commands(edit page: Page) {
   page.say("Ask it about the weather, the town or itself. Or:")
   page.lines.append([
-    "  water B2    it will grow on that patch first",
+    "  water B2    it will grow faster, and on that patch first",
     "  scrub B2    clear that patch, and the crumbs take root elsewhere",
     "  find S      see where a letter lies bare",
     "  wait        come back in ten years",

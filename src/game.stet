@@ -7,6 +7,7 @@ import ./plaque { Patch, Plaque, same_inscription, times_covered }
 import ./speech { Answer, Reply }
 
 pub const chores_per_visit = 3
+const growth_per_watering = 2
 
 pub type Topic = weather | town | itself | farewell
 pub type Chore = water | scrub
@@ -16,8 +17,9 @@ pub type Game {
   pub readonly plaque: Plaque,
   pub readonly visit: VisitNumber = 0,
   pub readonly chores_left: Size = chores_per_visit,
-  // The cells of lichen that were scrubbed off in this visit, which take root again elsewhere.
-  pub readonly crumbs: Size = 0,
+  // The extra cells that it will gain this decade, from water and from crumbs that were scrubbed
+  // off.
+  extra_growth: Size = 0,
   last_chore: Chore? = none,
   rng: random.Rng,
 }
@@ -103,12 +105,13 @@ pub fn Game.tend(edit self, chore: Chore, patch: Patch) {
   match chore {
     :water => {
       @plaque.water(patch)
+      @extra_growth += growth_per_watering
       @last_chore = :water
     }
     :scrub => {
       loosened = @plaque.cells_in(patch).count(cell => cell.surface is :covered)
       @plaque.scrub(patch)
-      @crumbs += loosened
+      @extra_growth += loosened
       if loosened > 0 { @last_chore = :scrub }
     }
   }
@@ -137,9 +140,9 @@ pub fn Game.pass_decade(edit self) {
     }
 
   @visit += 1
-  @plaque.grow(history.visits[@visit].vigor + @crumbs, edit @rng)
+  @plaque.grow(history.visits[@visit].vigor + @extra_growth, edit @rng)
   @plaque.dry_out()
   if @chores_left == chores_per_visit { @last_chore = none }
   @chores_left = chores_per_visit
-  @crumbs = 0
+  @extra_growth = 0
 }

@@ -44,6 +44,16 @@ test "what's scrubbed off grows back elsewhere" (seed: Int) {
   }
 }
 
+test "a watering adds two cells, once" (seed: Int) {
+  var watered = new_game(seed), left_alone = new_game(seed)
+  watered.tend(:water, watered.plaque.patches_offering(4)[0])
+  for _ in 0..2 {
+    watered.pass_decade()
+    left_alone.pass_decade()
+    expect watered.plaque.lichen_size() == left_alone.plaque.lichen_size() + 2
+  }
+}
+
 test "the lichen remembers its care until a visit goes by without any" {
   var game = new_game(1)
   expect game.full_answer(:itself) == [:untended, :speck, :you_young]
