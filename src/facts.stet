@@ -1,18 +1,19 @@
 // Everything that the lichen can mean.
 
 // The facts about one subject rule each other out.
-pub type Subject =
-  | air
-  | sky
-  | warmth
-  | works
-  | people
-  | the_dead
-  | care
-  | size
-  | visitor
-  | parting
-  | promise
+pub table Subject | title: Str {
+  air             | "the air"
+  sky             | "the sky"
+  warmth          | "the temperature"
+  works           | "the mill"
+  people          | "the townsfolk"
+  the_dead        | "the dead"
+  care            | "its keeping"
+  size            | "its size"
+  visitor         | "you"
+  parting         | "parting"
+  promise         | "what comes after"
+}
 
 // A grunt gives away a feeling and nothing more.
 pub type Feeling = pained | wistful | content

@@ -58,3 +58,8 @@ test "the narrator says where to find what's lacking" with scenarios {
   expect printed.contains("It lacks an O and a W. O lies bare in C1. W lies bare in D1.")
   expect printed.ends_with("The plaque has no Z.")
 }
+
+test "the narrator names just the subjects that a short reply tells of" with scenarios {
+  printed = transcript(["Rain", "water c1 d1", "wait", "weather"])
+  expect printed.contains("With enormous effort, the lichen speaks of the sky. \"rain.\"")
+}

@@ -77,8 +77,21 @@ fn manner(reply: Reply, answer: Answer) -> Text {
   match reply {
     :silence(lacking) => "The lichen strains, but no sound comes. It lacks {listed(lacking)}."
     :grunt(_) => grunting(answer[0].feeling)
-    :words(_) => speaking(Letters.in_text(reply.spoken()).total())
+    :words(clauses) => {
+      effort = speaking(Letters.in_text(reply.spoken()).total())
+      "{effort}, the lichen speaks of {series(subjects_told(clauses, answer))}."
+    }
   }
+}
+
+// Naming these keeps a lone word such as "few" from being read as part of the clause before it.
+fn subjects_told(clauses: [Text], answer: Answer) -> List<Text> {
+  var titles = List<Text>()
+  for at, clause in clauses {
+    if not clause.is_empty() { titles.push(answer[at].subject.title) }
+  }
+
+  titles
 }
 
 table question(topic: Topic) -> Str {
@@ -95,11 +108,11 @@ table grunting(feeling: Feeling) -> Str {
 }
 
 table speaking(letters_used: Int) -> Str {
-  0..=7   => "With enormous effort, the lichen speaks."
-  8..=19  => "The lichen counts out its letters like small change."
-  20..=39 => "The lichen considers, and replies."
-  40..=69 => "The lichen has been saving this up."
-  else    => "The lichen answers easily, with all the time in the world."
+  0..=7   => "With enormous effort"
+  8..=19  => "Counting out its letters like small change"
+  20..=39 => "After some thought"
+  40..=69 => "As if it had been saving this up"
+  else    => "With all the time in the world"
 }
 
 // As in "a e×3 t".
