@@ -1,6 +1,6 @@
 // Everything that the lichen can mean.
 
-// The facts about one subject rule each other out.
+// On any day, one fact stands for each subject.
 pub table Subject | title: Str {
   air             | "the air"
   sky             | "the sky"
@@ -37,14 +37,17 @@ pub table Fact    | subject: Subject | feeling: Feeling {
   works_shut      | :works           | :wistful
   works_ruined    | :works           | :wistful
   works_homes     | :works           | :content
+  works_green     | :works           | :content
   town_crowded    | :people          | :content
   town_leaving    | :people          | :wistful
   town_empty      | :people          | :wistful
   town_returning  | :people          | :content
+  town_settled    | :people          | :content
   dead_mourned    | :the_dead        | :wistful
   dead_fading     | :the_dead        | :wistful
   dead_forgotten  | :the_dead        | :pained
   dead_remembered | :the_dead        | :content
+  dead_at_rest    | :the_dead        | :content
   scrubbed        | :care            | :pained
   watered         | :care            | :content
   untended        | :care            | :wistful

@@ -75,14 +75,14 @@ pub const visits: [Visit; visit_count] = [
     scene: "You take the snowy lane slowly, with a stick. There are lamps in all the mill's windows, "
       + "and someone has swept a path to the plaque.",
     weather: [:air_clean, :snow, :cold],
-    town: [:works_homes, :town_returning, :dead_remembered],
+    town: [:works_homes, :town_settled, :dead_remembered],
     vigor: 19,
   },
   Visit {
     scene: "Your granddaughter wheels you up to the wall, in the mild sun under the lime trees, and "
       + "goes to look at something else. You both know that this is the last visit.",
     weather: [:air_sweet, :sun, :mild],
-    town: [:works_homes, :town_returning, :dead_remembered],
+    town: [:works_green, :town_settled, :dead_at_rest],
     vigor: 21,
   },
 ]

@@ -125,6 +125,11 @@ fn patterns(fact: Fact) -> Str {
       (the|) mill is (homes|flats) (now|)
       (babies|people|cats) (sleep|dream) (in the mill|where the hammers fell|where the furnace stood)
       """
+    :works_green => """
+      (ivy|green|nests|moss|leafy|overgrown)
+      (the|) mill (wears|is all) (ivy|leaves|green) (now|)
+      (owls|bats) (nest|keep house) in the (stack|last chimney) (and have the night to themselves|)
+      """
     :town_crowded => """
       (men|boots|crowds|busy|feet|throng)
       (many|so many|a tide of) (men|boots|caps|feet)
@@ -145,6 +150,11 @@ fn patterns(fact: Fact) -> Str {
       (folk|people|children) (return|are back|have come home)
       (children|kids) (run|shout|chalk suns) in the (lane|street) (again|and not one coughs|)
       """
+    :town_settled => """
+      (settled|at home|rooted|they stay|thriving)
+      (folk|people|the young) (stay|thrive|take root) (here|here now|)
+      (folk|people) (live long|grow old) here now(, as i have always advised|)
+      """
     :dead_mourned => """
       (tears|grief|loss|sobs|widows|they mourn)
       (widows|mothers|sons) (weep|mourn) (here|for the dead|)
@@ -164,6 +174,11 @@ fn patterns(fact: Fact) -> Str {
       (roses|honor|recalled|remembered|not forgotten)
       (the dead|the lost) are (known|named|spoken of) again
       (someone|a child|a stranger) (left roses|asked who they were|read the stone aloud to the dead)
+      """
+    :dead_at_rest => """
+      (peace|at rest|asleep|at ease|they sleep)
+      (the dead|the lost) (rest|sleep) (easy|well|at last|)
+      the dead (sleep|lie easy) (under me|behind the stone) (and lend me their letters|and let me do the talking|)
       """
     :scrubbed => """
       (sore|hurt|torn|i ache|i smart|scraped)
