@@ -39,13 +39,14 @@ pub fn Page.show_plaque(edit self, state: Game) {
 }
 
 pub fn Page.show_reply(edit self, state: Game, topic: Topic) {
+  answer = state.full_answer(topic)
   reply = state.ask(topic)
-  @say("{question(topic)} {manner(reply, state.full_answer(topic))}")
+  @say("{question(topic)} {manner(reply, answer, state.plaque.covered_letters())}")
   if reply is not :silence(_) { @say("\"{reply.spoken()}\"", indent: "    ") }
 
   // Advice is no use once there's no more tending to do.
   if topic is not :farewell and not state.is_last_visit() {
-    @show_advice(state.plaque, state.full_answer(topic), reply)
+    @show_advice(state.plaque, answer, reply)
   }
 }
 
@@ -53,8 +54,9 @@ fn Page.show_advice(edit self, stone: Plaque, answer: Answer, reply: Reply) {
   if reply is :silence(lacking) { return @say(whereabouts(stone, lacking)) }
 
   clauses: List<Text> = if reply is :words(told) { told } else { List.filled(answer.size, "") }
-  wanted = speech.wish(answer, clauses, stone.covered_letters(), stone.carved_letters()) else return
-  @say("It could say more if it gained {listed(wanted)}. {whereabouts(stone, wanted)}")
+  covered = stone.covered_letters()
+  wanted = speech.wish(answer, clauses, covered, stone.carved_letters()) else return
+  @say("It could say more if it gained {listed(wanted, covered)}. {whereabouts(stone, wanted)}")
 }
 
 fn whereabouts(stone: Plaque, wanted: Letters) -> Text {
@@ -73,9 +75,10 @@ pub fn place_of(stone: Plaque, letter: Letter) -> Text {
   "{name} lies bare in {series(places)}."
 }
 
-fn manner(reply: Reply, answer: Answer) -> Text {
+fn manner(reply: Reply, answer: Answer, covered: Letters) -> Text {
   match reply {
-    :silence(lacking) => "The lichen strains, but no sound comes. It lacks {listed(lacking)}."
+    :silence(lacking) =>
+      "The lichen strains, but no sound comes. It lacks {listed(lacking, covered)}."
     :grunt(_) => grunting(answer[0].feeling)
     :words(clauses) => {
       effort = speaking(Letters.in_text(reply.spoken()).total())
@@ -128,18 +131,25 @@ fn tally(stock: Letters) -> Text {
   entries.join(" ")
 }
 
-// As in "a C, 2 O's and an S".
-fn listed(stock: Letters) -> Text {
+// As in "a C, 2 O's and another S".
+fn listed(wanted: Letters, covered: Letters) -> Text {
   var entries = List<Text>()
-  for letter, count in stock.counts {
-    name = letters.capital(letter)
-    article = if "AEFHILMNORSX".contains("{name}") { "an" } else { "a" }
+  for letter, count in wanted.counts {
     if count > 0 {
-      entries.push(if count == 1 { "{article} {name}" } else { "{count} {name}'s" })
+      entries.push(amount(count, letters.capital(letter), covered.counts[letter] > 0))
     }
   }
 
   series(entries)
+}
+
+fn amount(count: Int, name: Char, has_some: Bool) -> Text {
+  match (count, has_some) {
+    (1, true) => "another {name}"
+    (1, false) => if "AEFHILMNORSX".contains("{name}") { "an {name}" } else { "a {name}" }
+    (_, true) => "{count} more {name}'s"
+    (_, false) => "{count} {name}'s"
+  }
 }
 
 fn series(items: [Text]) -> Text {
@@ -148,5 +158,6 @@ fn series(items: [Text]) -> Text {
 }
 
 expect tally(Letters.in_text("tee ae")) == "a e×3 t"
-expect listed(Letters.in_text("h")) == "an H"
-expect listed(Letters.in_text("coos")) == "a C, 2 O's and an S"
+expect listed(Letters.in_text("h"), Letters {}) == "an H"
+expect listed(Letters.in_text("coos"), Letters {}) == "a C, 2 O's and an S"
+expect listed(Letters.in_text("oos"), Letters.in_text("so")) == "2 more O's and another S"
