@@ -46,7 +46,7 @@ const cues: List<(Topic, Text)> = [
   (:weather, "cold warm hot smoke smog soot"),
   (:town, "town mill factory works chimneys people workers men women children folk street lane"),
   (:town, "news dead died memorial plaque names"),
-  (:itself, "you your yourself itself self lichen me hello hi"),
+  (:itself, "you your yourself itself self lichen hello hi"),
 ]
 
 fn topic_of(words: [Str]) -> Topic? {

@@ -2,7 +2,7 @@ test "questions are asked in ordinary words" {
   expect parse(each("weather", "How's the WEATHER?", "are you cold")) == :ask(:weather)
   expect parse(each("ask about the town", "What do you make of the mill?")) == :ask(:town)
   expect parse(each("itself", "How are you?", "hello")) == :ask(:itself)
-  expect parse("what is six times nine") == :unknown
+  expect parse(each("what is six times nine", "tell me about Mars")) == :unknown
 }
 
 test "a chore takes any number of patches" {
