@@ -11,3 +11,16 @@
 4. When it can spell nothing suitable, the narrator says which letters it lacks, and those letters would be enough.
 5. The lichen loses only the letters that I scrub, and the inscription never changes.
 6. It grows first where I water, and stays off what I scrubbed until my next visit.
+
+## Other rules
+- An inscription is carved in capitals, 30 cells to a row, and can be any length. It needs a letter from A to Z, or it's asked for again.
+- An accented letter counts as its plain one. Digits, punctuation and other scripts are carved but give no letter, and control characters are dropped.
+- Spaces and punctuation in a reply cost nothing.
+- The lichen grunts only when it can spell no words.
+- The letters that are called lacking are the fewest that would do, preferring ones that the plaque has.
+- It starts on 5 cells, and gains from 6 in the first decade to 21 in the last, whatever the plaque's size. Each watering adds 2, and each cell scrubbed off adds 1.
+- Scrubbing takes letters away at once, while watering shows at the next visit. If a patch gets both, the later chore decides whether it's damp or fenced off.
+- A lichen that's scrubbed away or fenced in starts again from a spore.
+- A chore that would change nothing is refused and costs no daylight. One mistyped patch cancels its whole line.
+- The last visit has no chores and no advice. Waiting then ends the game, as quitting does at any time, with the lichen's goodbye. The end of input ends it without one.
+- A question that touches several topics is about the weather first, then the town, then the lichen.
