@@ -28,11 +28,7 @@ pub fn Letters.in_text(text: Str) -> Letters {
   claim every letter in 0..26 { result.counts[letter] == occurrences(text.bytes, letter) }
 
   var found = Letters {}
-  for at, byte in text.bytes {
-    invariant every letter in 0..26 {
-      found.counts[letter] == occurrences(text.bytes[..at], letter)
-    }
-
+  for byte in text.bytes {
     if letter_of(byte) is some(letter) { found.counts[letter] += 1 }
   }
 

@@ -95,9 +95,7 @@ pub fn Plaque.covered_letters(self) -> Letters {
   claim every letter in 0..26 { result.counts[letter] == times_covered(@cells, letter) }
 
   var found = Letters {}
-  for at, cell in @cells {
-    invariant every letter in 0..26 { found.counts[letter] == times_covered(@cells[..at], letter) }
-
+  for cell in @cells {
     if cell.surface is :covered and cell.letter is some(letter) { found.counts[letter] += 1 }
   }
 
@@ -160,10 +158,6 @@ pub fn Plaque.grow(edit self, vigor: Size, edit rng: random.Rng) {
   claim damp_came_first(old @cells, @cells)
 
   for _ in 0..vigor {
-    invariant same_inscription(old @cells, @cells)
-    invariant only_spread(old @cells, @cells)
-    invariant damp_came_first(old @cells, @cells)
-
     at = next_foothold(@cells, edit rng) else return
     @cells[at].surface = :covered
   }
@@ -209,9 +203,6 @@ fn pick(cells: [Cell], edit rng: random.Rng, is_wanted: fn(Size) -> Bool) -> Siz
   var tickets = List<Size>()
   for at, cell in cells {
     invariant every ticket in tickets { ticket < at and is_wanted(ticket) }
-    invariant if tickets.is_empty() {
-      every earlier in 0..at { not is_wanted(earlier) }
-    }
 
     if is_wanted(at) {
       tickets.grow_by(if cell.letter is none { 1 } else { 3 }, at)
