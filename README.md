@@ -32,7 +32,7 @@ Each visit has daylight to water or scrub three patches. After a reply, the narr
 - No reply uses a letter more often than the lichen covers it.
 - A full answer is three facts on three different subjects. Every reply in words is made of whole phrasebook wordings of those facts, and a grunt is one of those for the first fact's feeling. That the English wordings mean what their facts do is only tested, against a list of telltale words.
 - Given its letters, no choice of wordings that it could spell is fuller than the one it gives. The measure of fullness is only tested.
-- It's silent only when it can spell neither a wording nor a grunt, and the letters it then lacks are exactly those missing from one of them.
+- Given its letters, it's silent only when it can spell neither a wording nor a grunt, and the letters it then lacks are exactly those missing from one of them.
 - Tending and waiting never change the inscription, and the lichen loses only what you scrub.
 - In a decade it stays off what you scrubbed, and takes no dry stone until it has all that you watered.
 

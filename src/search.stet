@@ -6,6 +6,8 @@ import ./letters { Letters, occurrences }
 pub const worth_of_telling = 1000
 
 pub fn fullness(wording: Str) -> Size {
+  claim (result == 0) == wording.is_empty()
+
   if wording.is_empty() { return 0 }
   worth_of_telling + wording.bytes.count(byte => byte.is_letter())
 }
