@@ -65,3 +65,8 @@ test "it wishes only for letters that the plaque has" {
   expect wish(smog, ["", "fog", ""], covered, Letters.in_text("fog cold"))
     == Letters.in_text("cold")
 }
+
+test "a lichen that can give its full answer wishes for nothing" (answer: Answer) {
+  plenty = Letters { counts: [999; 26] }
+  expect wish(answer, clauses_from(answer, plenty), plenty, plenty) is none
+}
