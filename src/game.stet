@@ -74,6 +74,12 @@ pub fn Game.ask(self, topic: Topic) -> Reply {
 
   claim speech.is_faithful(result, @full_answer(topic))
 
+  // It has the use of every letter that it covers.
+  claim speech.is_fullest(result, @full_answer(topic), @plaque.covered_letters())
+  claim if result is :silence(lacking) {
+    speech.is_rightly_silent(lacking, @full_answer(topic), @plaque.covered_letters())
+  }
+
   speech.reply(@full_answer(topic), @plaque.covered_letters(), @plaque.carved_letters())
 }
 

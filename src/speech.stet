@@ -54,25 +54,29 @@ pub spec fn is_shortening(clauses: [Text], answer: Answer) -> Bool {
     and every at, clause in clauses { clause == "" or phrasebook.wordings(answer[at]).has(clause) }
 }
 
+// If any words can be spelled, the reply is in words, and none are fuller.
+pub spec fn is_fullest(reply: Reply, answer: Answer, covered: Letters) -> Bool {
+  every rival: [Text] {
+    if is_shortening(rival, answer)
+        and search.can_spell_all(covered, rival)
+        and search.total_fullness(rival) > 0 {
+      reply is :words(clauses) and search.total_fullness(rival) <= search.total_fullness(clauses)
+    }
+  }
+}
+
+// A silent lichen can't even grunt, and lacks exactly the letters for something suitable.
+pub spec fn is_rightly_silent(lacking: Letters, answer: Answer, covered: Letters) -> Bool {
+  every sound in grunts_for(answer) { not can_spell(covered, sound.bytes) }
+    and any text in suitable(answer) { lacking == covered.lacking_for(text) }
+}
+
 // `carved` is all the letters on the plaque. It only helps to choose what to call lacking.
 pub fn reply(answer: Answer, covered: Letters, carved: Letters) -> Reply {
   claim can_spell(covered, result.spoken().bytes)
   claim is_faithful(result, answer)
-
-  // If any words can be spelled, the reply is in words, and none are fuller.
-  claim every rival: [Text] {
-    if is_shortening(rival, answer)
-        and search.can_spell_all(covered, rival)
-        and search.total_fullness(rival) > 0 {
-      result is :words(clauses) and search.total_fullness(rival) <= search.total_fullness(clauses)
-    }
-  }
-
-  // A silent lichen can't even grunt, and lacks exactly the letters for something suitable.
-  claim if result is :silence(lacking) {
-    every sound in grunts_for(answer) { not can_spell(covered, sound.bytes) }
-      and any text in suitable(answer) { lacking == covered.lacking_for(text) }
-  }
+  claim is_fullest(result, answer, covered)
+  claim if result is :silence(lacking) { is_rightly_silent(lacking, answer, covered) }
 
   choices = answer.map(fact => ways_to_tell(fact))
   best = search.fullest(choices, covered) else panic("saying nothing takes no letters")
