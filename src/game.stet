@@ -83,6 +83,25 @@ pub fn Game.ask(self, topic: Topic) -> Reply {
   speech.reply(@full_answer(topic), @plaque.covered_letters(), @plaque.carved_letters())
 }
 
+// A lichen that covered the lacking letters as well would not be silent. The facts change from
+// visit to visit, so this is about the same full answer.
+pub proof fn lacking_letters_are_enough(silent: Game, grown: Game, topic: Topic) {
+  require grown.full_answer(topic) == silent.full_answer(topic)
+
+  claim if silent.ask(topic) returns :silence(lacking) {
+    if every letter in 0..26 {
+      times_covered(grown.plaque.cells, letter)
+        >= times_covered(silent.plaque.cells, letter) + lacking.counts[letter]
+    } {
+      if grown.ask(topic) returns reply { reply is not :silence(_) }
+    }
+  }
+
+  if grown.ask(topic) returns reply {
+    speech.speaks_if_it_can(reply, grown.full_answer(topic), grown.plaque.covered_letters())
+  }
+}
+
 fn Game.refusal(self, chore: Chore, patch: Patch) -> Refusal? {
   if @is_last_visit() { return :no_more_visits }
   if @chores_left == 0 { return :out_of_daylight }

@@ -12,8 +12,17 @@ const wordings_by_fact: List<List<Text>> = Fact.all.map(fact => expand_lines(pat
 const grunts_by_feeling: List<List<Text>> =
   Feeling.all.map(feeling => expand_lines(sounds(feeling)))
 
+// The build works this out, so that a proof doesn't have to expand the patterns.
+const has_no_empty_wording: Bool =
+  wordings_by_fact.all(texts => texts.all(text => not text.is_empty()))
+
 // The fullest comes first.
-pub fn wordings(fact: Fact) -> [Text] { wordings_by_fact[Int(fact)] }
+pub fn wordings(fact: Fact) -> [Text] {
+  claim every text in result { not text.is_empty() }
+
+  prove has_no_empty_wording
+  wordings_by_fact[Int(fact)]
+}
 
 // The longest comes first.
 pub fn grunts(feeling: Feeling) -> [Text] { grunts_by_feeling[Int(feeling)] }

@@ -71,6 +71,28 @@ pub spec fn is_rightly_silent(lacking: Letters, answer: Answer, covered: Letters
     and any text in suitable(answer) { lacking == covered.lacking_for(text) }
 }
 
+// The lichen is silent only if it can spell nothing suitable.
+pub proof fn speaks_if_it_can(reply: Reply, answer: Answer, covered: Letters) {
+  require is_fullest(reply, answer, covered)
+  require if reply is :silence(lacking) { is_rightly_silent(lacking, answer, covered) }
+
+  claim every text in suitable(answer) {
+    if can_spell(covered, text.bytes) { reply is not :silence(_) }
+  }
+
+  prove every at, fact in answer {
+    every text in phrasebook.wordings(fact) {
+      if can_spell(covered, text.bytes) { reply is :words(_) }
+    }
+  } by {
+    // The reply has to be as full as this wording on its own.
+    spec alone = List.filled(answer.size, "").with_item_at(at, text)
+    prove is_shortening(alone, answer)
+    prove search.can_spell_all(covered, alone)
+    prove search.total_fullness(alone) > 0
+  }
+}
+
 // `carved` is all the letters on the plaque. It only helps to choose what to call lacking.
 pub fn reply(answer: Answer, covered: Letters, carved: Letters) -> Reply {
   claim can_spell(covered, result.spoken().bytes)

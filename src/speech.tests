@@ -1,3 +1,5 @@
+import random
+
 const smog: Answer = [:air_choking, :fog, :cold]
 
 fn said(answer: Answer, covered: Str) -> Text {
@@ -36,6 +38,43 @@ test "the letters that it lacks are enough to break its silence" (
     reply(answer, Letters.in_text(covered), Letters.in_text(inscription)) else return
   added = lacking.list().map(letter => "{letters.capital(letter)}").join("")
   expect said(answer, covered + added) != ""
+}
+
+// Deals letters from a shuffled bag, passing over each that would let the lichen speak.
+fn silent_hand(answer: Answer, bag: [letters.Letter]) -> Letters {
+  var hand = Letters {}
+  texts = suitable(answer)
+  for letter in bag {
+    hand.counts[letter] += 1
+    if texts.any(text => hand.after_spelling(text) is not none) { hand.counts[letter] -= 1 }
+  }
+
+  hand
+}
+
+type BagSize = Int where 0 <= it <= 60
+
+test "however many letters a silent lichen has, it lacks the fewest that are enough" (
+  answer: Answer,
+  size: BagSize,
+  seed: Int,
+) {
+  var rng = random.new(seed), carved = Letters {}
+  bag = List.filled_by(size, _ => letters.Letter(rng.below(26)))
+  for letter in bag { carved.counts[letter] += 1 }
+  var covered = silent_hand(answer, bag)
+  :silence(lacking) = reply(answer, covered, carved) else panic("it has nothing to spell")
+
+  // If the plaque has the letters for anything, it lacks only letters that can be had.
+  within_reach = suitable(answer).filter(text => carved.after_spelling(text) is not none)
+  fewest = within_reach.map(text => covered.lacking_for(text).total()).min()
+  for letter in lacking.list() { covered.counts[letter] += 1 }
+  if fewest is some(count) {
+    expect lacking.total() == count
+    for letter, needed in covered.counts { expect needed <= carved.counts[letter] }
+  }
+
+  expect reply(answer, covered, carved).spoken() != ""
 }
 
 fn clauses_from(answer: Answer, covered: Letters) -> List<Text> {
