@@ -76,6 +76,10 @@ pub fn Game.ask(self, topic: Topic) -> Reply {
 
   // It has the use of every letter that it covers.
   claim speech.is_fullest(result, @full_answer(topic), @plaque.covered_letters())
+  claim if result is :grunt(sound) {
+    speech.is_longest_grunt(sound, @full_answer(topic), @plaque.covered_letters())
+  }
+
   claim if result is :silence(lacking) {
     speech.is_rightly_silent(lacking, @full_answer(topic), @plaque.covered_letters())
   }

@@ -12,20 +12,35 @@ const wordings_by_fact: List<List<Text>> = Fact.all.map(fact => expand_lines(pat
 const grunts_by_feeling: List<List<Text>> =
   Feeling.all.map(feeling => expand_lines(sounds(feeling)))
 
-// The build works this out, so that a proof doesn't have to expand the patterns.
-const has_no_empty_wording: Bool =
-  wordings_by_fact.all(texts => texts.all(text => not text.is_empty()))
+// The build works these out, so that a proof doesn't have to expand the patterns.
+const are_wordings_clause_sized: Bool =
+  wordings_by_fact.all(texts => texts.all(text => is_clause_sized(text)))
+
+const are_grunts_longest_first: Bool = grunts_by_feeling.all(texts => is_longest_first(texts))
+
+// Three of these together have fewer letters than telling one more fact is worth.
+pub fn is_clause_sized(text: Str) -> Bool { 0 < text.size * 3 < search.worth_of_telling }
+
+pub fn is_longest_first(texts: [Text]) -> Bool {
+  every at, text in texts {
+    every later in at..texts.size { texts[later].size <= text.size }
+  }
+}
 
 // The fullest comes first.
 pub fn wordings(fact: Fact) -> [Text] {
-  claim every text in result { not text.is_empty() }
+  claim every text in result { is_clause_sized(text) }
 
-  prove has_no_empty_wording
+  prove are_wordings_clause_sized
   wordings_by_fact[Int(fact)]
 }
 
-// The longest comes first.
-pub fn grunts(feeling: Feeling) -> [Text] { grunts_by_feeling[Int(feeling)] }
+pub fn grunts(feeling: Feeling) -> [Text] {
+  claim is_longest_first(result)
+
+  prove are_grunts_longest_first
+  grunts_by_feeling[Int(feeling)]
+}
 
 fn expand_lines(lines: Str) -> List<Text> {
   lines.lines().flat_map(line => pattern.expand(line)).sorted_by(text => -search.fullness(text))

@@ -65,6 +65,40 @@ pub spec fn is_fullest(reply: Reply, answer: Answer, covered: Letters) -> Bool {
   }
 }
 
+spec fn facts_told(clauses: [Text]) -> Int { clauses.count(clause => not clause.is_empty()) }
+
+spec fn letters_used(clauses: [Text]) -> Int {
+  clauses.sum(clause => clause.bytes.count(byte => byte.is_letter()))
+}
+
+// The search's score ranks replies by the facts that they tell, and then by their letters.
+pub proof fn fuller_is_more_facts_then_more_letters(a: [Text], b: [Text], answer: Answer) {
+  require is_shortening(a, answer), is_shortening(b, answer)
+
+  claim (search.total_fullness(a) > 0) == (facts_told(a) > 0)
+  claim (search.total_fullness(a) > search.total_fullness(b))
+    == (facts_told(a) > facts_told(b)
+      or (facts_told(a) == facts_told(b) and letters_used(a) > letters_used(b)))
+
+  letters_only_break_ties(a, answer)
+  letters_only_break_ties(b, answer)
+}
+
+proof fn letters_only_break_ties(clauses: [Text], answer: Answer) {
+  require is_shortening(clauses, answer)
+
+  claim search.total_fullness(clauses)
+    == facts_told(clauses) * search.worth_of_telling + letters_used(clauses)
+  claim 0 <= letters_used(clauses) < search.worth_of_telling
+  claim if facts_told(clauses) == 0 { letters_used(clauses) == 0 }
+}
+
+pub spec fn is_longest_grunt(sound: Text, answer: Answer, covered: Letters) -> Bool {
+  every rival in grunts_for(answer) {
+    if can_spell(covered, rival.bytes) { rival.size <= sound.size }
+  }
+}
+
 // A silent lichen can't even grunt, and lacks exactly the letters for something suitable.
 pub spec fn is_rightly_silent(lacking: Letters, answer: Answer, covered: Letters) -> Bool {
   every sound in grunts_for(answer) { not can_spell(covered, sound.bytes) }
@@ -98,6 +132,7 @@ pub fn reply(answer: Answer, covered: Letters, carved: Letters) -> Reply {
   claim can_spell(covered, result.spoken().bytes)
   claim is_faithful(result, answer)
   claim is_fullest(result, answer, covered)
+  claim if result is :grunt(sound) { is_longest_grunt(sound, answer, covered) }
   claim if result is :silence(lacking) { is_rightly_silent(lacking, answer, covered) }
 
   choices = answer.map(fact => ways_to_tell(fact))
