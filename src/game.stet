@@ -3,7 +3,7 @@ import random
 import ./facts { Fact }
 import ./history { VisitNumber }
 import ./letters { occurrences }
-import ./plaque { Patch, Plaque, same_inscription, times_covered }
+import ./plaque { Patch, Plaque, cells_that_are, gain, open_cells, same_inscription, times_covered }
 import ./speech { Answer, Reply }
 
 pub const chores_per_visit = 3
@@ -25,6 +25,9 @@ pub type Game {
 }
 
 pub fn Game.new(take carved: Plaque, seed: Int) -> Game {
+  claim same_inscription(old carved.cells, result.plaque.cells)
+  claim gain(old carved.cells, result.plaque.cells) == min(5, open_cells(old carved.cells))
+
   var rng = random.new(seed)
   carved.grow(history.visits[0].vigor, edit rng)
   Game { plaque: carved, rng }
@@ -146,9 +149,15 @@ pub fn Game.tend(edit self, chore: Chore, patch: Patch) {
   }
 }
 
+// How many cells the lichen will gain by the next visit, if there's room.
+pub spec fn Game.coming_growth(self) -> Int {
+  if @is_last_visit() { 0 } else { history.visits[@visit + 1].vigor + @extra_growth }
+}
+
 pub fn Game.pass_decade(edit self) {
   require not @is_last_visit()
 
+  claim @visit == old @visit + 1 and @chores_left == 3 and @extra_growth == 0
   claim same_inscription(old @plaque.cells, @plaque.cells)
 
   // The lichen keeps what it has, and stays off what was scrubbed.
@@ -167,6 +176,19 @@ pub fn Game.pass_decade(edit self) {
     or every at, before in old @plaque.cells {
       if before.surface is :bare { @plaque.cells[at].surface is :bare }
     }
+
+  // It does grow, by at least six cells if there's room, and takes all that was watered if it can.
+  spec room = open_cells(old @plaque.cells)
+  claim gain(old @plaque.cells, @plaque.cells) == min((old self).coming_growth(), room)
+  claim gain(old @plaque.cells, @plaque.cells) >= min(6, room)
+  claim if cells_that_are(old @plaque.cells, :damp) <= (old self).coming_growth() {
+    every at, before in old @plaque.cells {
+      if before.surface is :damp { @plaque.cells[at].surface is :covered }
+    }
+  }
+
+  // No watering or fence lasts into the next decade.
+  claim every cell in @plaque.cells { cell.surface is :bare | :covered }
 
   @visit += 1
   @plaque.grow(history.visits[@visit].vigor + @extra_growth, edit @rng)

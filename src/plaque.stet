@@ -102,7 +102,24 @@ pub fn Plaque.covered_letters(self) -> Letters {
   found
 }
 
-pub fn Plaque.lichen_size(self) -> Size { @cells.count(cell => cell.surface is :covered) }
+pub spec fn cells_that_are(cells: [Cell], surface: Surface) -> Int {
+  cells.count(cell => cell.surface == surface)
+}
+
+// The cells that the lichen may grow on.
+pub spec fn open_cells(cells: [Cell]) -> Int {
+  cells_that_are(cells, :bare) + cells_that_are(cells, :damp)
+}
+
+pub spec fn gain(before: [Cell], after: [Cell]) -> Int {
+  cells_that_are(after, :covered) - cells_that_are(before, :covered)
+}
+
+pub fn Plaque.lichen_size(self) -> Size {
+  claim result == cells_that_are(@cells, :covered)
+
+  @cells.count(cell => cell.surface is :covered)
+}
 
 // The patches where the letter is carved and not yet covered.
 pub fn Plaque.patches_offering(self, letter: Letter) -> List<Patch> {
@@ -156,8 +173,14 @@ pub fn Plaque.grow(edit self, vigor: Size, edit rng: random.Rng) {
   claim same_inscription(old @cells, @cells)
   claim only_spread(old @cells, @cells)
   claim damp_came_first(old @cells, @cells)
+  claim gain(old @cells, @cells) == min(vigor, open_cells(old @cells))
+  claim cells_that_are(@cells, :damp) == max(cells_that_are(old @cells, :damp) - vigor, 0)
 
-  for _ in 0..vigor {
+  for grown in 0..vigor {
+    invariant gain(old @cells, @cells) == grown
+    invariant open_cells(@cells) == open_cells(old @cells) - grown
+    invariant cells_that_are(@cells, :damp) == max(cells_that_are(old @cells, :damp) - grown, 0)
+
     at = next_foothold(@cells, edit rng) else return
     @cells[at].surface = :covered
   }
@@ -187,6 +210,8 @@ fn next_foothold(cells: [Cell], edit rng: random.Rng) -> Size? {
       and (cells[at].surface is :damp
         or (cells[at].surface is :bare and every cell in cells { cell.surface is not :damp }))
   }
+
+  claim if result is none { open_cells(cells) == 0 }
 
   pick(cells, edit rng, at => cells[at].surface is :damp)
     else pick(cells, edit rng, at => cells[at].surface is :bare and touches_lichen(cells, at))
@@ -231,6 +256,8 @@ pub fn Plaque.dry_out(edit self) {
   claim every at, before in old @cells {
     @cells[at].surface == if before.surface is :covered { Surface.covered } else { Surface.bare }
   }
+
+  claim gain(old @cells, @cells) == 0
 
   for edit cell in @cells {
     if cell.surface is not :covered { cell.surface = :bare }
