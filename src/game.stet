@@ -3,7 +3,9 @@ import random
 import ./facts { Fact }
 import ./history { VisitNumber }
 import ./letters { occurrences }
-import ./plaque { Patch, Plaque, cells_that_are, gain, open_cells, same_inscription, times_covered }
+import ./plaque {
+  Patch, Plaque, Surface, cells_that_are, gain, open_cells, same_inscription, times_covered,
+}
 import ./speech { Answer, Reply }
 
 pub const chores_per_visit = 3
@@ -122,14 +124,43 @@ fn Game.refusal(self, chore: Chore, patch: Patch) -> Refusal? {
   }
 }
 
+pub spec fn after_chore(chore: Chore, surface: Surface) -> Surface {
+  match chore {
+    :water => if surface is :covered { :covered } else { :damp }
+    :scrub => :scoured
+  }
+}
+
 pub fn Game.tend(edit self, chore: Chore, patch: Patch) {
   claim if fails { identical(self, old self) }
   claim same_inscription(old @plaque.cells, @plaque.cells)
 
   // The lichen loses only what's scrubbed.
   claim every at, before in old @plaque.cells {
-    is_scrubbed = chore is :scrub and at / plaque.patch_width == patch.index
+    is_scrubbed = chore is :scrub and patch.holds(at)
     if before.surface is :covered and not is_scrubbed { @plaque.cells[at].surface is :covered }
+  }
+
+  // Watering wets the patch's open stone, scrubbing clears and fences it, and nothing else changes.
+  claim if succeeds {
+    every at, before in old @plaque.cells {
+      @plaque.cells[at].surface
+        == if patch.holds(at) { after_chore(chore, before.surface) } else { before.surface }
+    }
+  }
+
+  // A chore is refused only if it's too late for it, or it would change nothing.
+  claim succeeds
+    == (old @visit < 9 and old @chores_left > 0 and any at, before in old @plaque.cells {
+      patch.holds(at) and after_chore(chore, before.surface) != before.surface
+    })
+
+  // It takes one chore's daylight. A watering adds two cells, and what's scrubbed off grows back.
+  claim if succeeds {
+    lost = -gain(old @plaque.cells, @plaque.cells)
+    @visit == old @visit
+      and @chores_left == old @chores_left - 1
+      and @extra_growth == old @extra_growth + if chore is :water { 2 } else { lost }
   }
 
   if @refusal(chore, patch) is some(reason) { fail reason }

@@ -19,6 +19,8 @@ pub type Plaque { pub readonly cells: List<Cell> }
 // Five cells side by side, which the player names by column and row, as in B2.
 pub data Patch { index: Size }
 
+pub spec fn Patch.holds(self, at: Int) -> Bool { at / patch_width == @index }
+
 pub fn Patch.name(self) -> Text {
   "{letters.capital(@index % patches_per_row)}{@index / patches_per_row + 1}"
 }
@@ -147,7 +149,7 @@ pub spec fn same_inscription(before: [Cell], after: [Cell]) -> Bool {
 pub fn Plaque.water(edit self, patch: Patch) {
   claim same_inscription(old @cells, @cells)
   claim every at, before in old @cells {
-    is_wetted = at / patch_width == patch.index and before.surface is not :covered
+    is_wetted = patch.holds(at) and before.surface is not :covered
     @cells[at].surface == if is_wetted { Surface.damp } else { before.surface }
   }
 
@@ -159,8 +161,7 @@ pub fn Plaque.water(edit self, patch: Patch) {
 pub fn Plaque.scrub(edit self, patch: Patch) {
   claim same_inscription(old @cells, @cells)
   claim every at, before in old @cells {
-    @cells[at].surface
-      == if at / patch_width == patch.index { Surface.scoured } else { before.surface }
+    @cells[at].surface == if patch.holds(at) { Surface.scoured } else { before.surface }
   }
 
   for at, edit cell in @cells {
