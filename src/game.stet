@@ -1,10 +1,12 @@
 // One life's visits to the lichen.
+part proofs/decade
+
 import random
 import ./facts { Fact }
 import ./history { VisitNumber }
 import ./letters { occurrences }
 import ./plaque {
-  Patch, Plaque, Surface, cells_that_are, gain, open_cells, same_inscription, times_covered,
+  Cell, Patch, Plaque, Surface, cells_that_are, gain, open_cells, same_inscription, times_covered,
 }
 import ./speech { Answer, Reply }
 
@@ -28,6 +30,7 @@ pub type Game {
 
 pub fn Game.new(take carved: Plaque, seed: Int) -> Game {
   claim same_inscription(old carved.cells, result.plaque.cells)
+  claim plaque.only_spread(old carved.cells, result.plaque.cells)
   claim gain(old carved.cells, result.plaque.cells) == min(5, open_cells(old carved.cells))
 
   var rng = random.new(seed)
@@ -148,6 +151,9 @@ pub fn Game.tend(edit self, chore: Chore, patch: Patch) {
         == if patch.holds(at) { after_chore(chore, before.surface) } else { before.surface }
     }
   }
+
+  claim cells_that_are(@plaque.cells, :damp)
+    <= cells_that_are(old @plaque.cells, :damp) + if chore is :water { 5 } else { 0 }
 
   // A chore is refused only if it's too late for it, or it would change nothing.
   claim succeeds

@@ -54,6 +54,19 @@ test "a watering adds two cells, once" (seed: Int) {
   }
 }
 
+test "three waterings in 1952 are more than it can cover, so all its growth goes there" (
+  seed: Int,
+) {
+  arrival = new_game(seed)
+  dry = List
+    .filled_by(18, index => Patch { index })
+    .filter(patch => arrival.plaque.cells_in(patch).all(cell => cell.surface is :bare))
+  watered = dry.first_items(3)
+  grown = next_visit(arrival, watered.map(patch => Work { chore: :water, patch })).plaque
+  expect grown.lichen_size() == 5 + 12
+  expect watered.sum(patch => grown.cells_in(patch).count(cell => cell.surface is :covered)) == 12
+}
+
 test "the lichen remembers its care until a visit goes by without any" {
   var game = new_game(1)
   expect game.full_answer(:itself) == [:untended, :speck, :you_young]

@@ -138,6 +138,12 @@ pub fn Plaque.cells_in(self, patch: Patch) -> [Cell] {
   @cells[patch.index * patch_width..(patch.index + 1) * patch_width]
 }
 
+// Those of the cells that lie in the patch. They needn't reach to its end.
+pub spec fn part_in(cells: [Cell], patch: Patch) -> [Cell] {
+  start = patch.index * patch_width
+  cells[min(start, cells.size)..min(start + patch_width, cells.size)]
+}
+
 fn patch_at(at: Size) -> Patch { Patch { index: at / patch_width } }
 
 pub spec fn same_inscription(before: [Cell], after: [Cell]) -> Bool {
@@ -153,7 +159,14 @@ pub fn Plaque.water(edit self, patch: Patch) {
     @cells[at].surface == if is_wetted { Surface.damp } else { before.surface }
   }
 
+  claim gain(old @cells, @cells) == 0
+  claim cells_that_are(@cells, :damp) <= cells_that_are(old @cells, :damp) + patch_width
+
   for at, edit cell in @cells {
+    invariant gain(old @cells, @cells) == 0
+    invariant cells_that_are(@cells, :damp)
+      <= cells_that_are(old @cells, :damp) + part_in(old @cells[..at], patch).size
+
     if patch_at(at) == patch and cell.surface is not :covered { cell.surface = :damp }
   }
 }
@@ -164,7 +177,14 @@ pub fn Plaque.scrub(edit self, patch: Patch) {
     @cells[at].surface == if patch.holds(at) { Surface.scoured } else { before.surface }
   }
 
+  claim gain(old @cells, @cells) == -cells_that_are(part_in(old @cells, patch), :covered)
+  claim cells_that_are(@cells, :damp) <= cells_that_are(old @cells, :damp)
+
   for at, edit cell in @cells {
+    invariant gain(old @cells, @cells)
+      == -cells_that_are(part_in(old @cells[..at], patch), :covered)
+    invariant cells_that_are(@cells, :damp) <= cells_that_are(old @cells, :damp)
+
     if patch_at(at) == patch { cell.surface = :scoured }
   }
 }
