@@ -2,7 +2,7 @@
 import ./command
 import ./game { Chore, Game, Refusal }
 import ./narrator { Page }
-import ./plaque { Patch }
+import ./plaque { Patch, Plaque, same_inscription }
 
 pub const usual_inscription = "In grateful memory of the sixty-four men, women and boys of "
   + "Blackwater Iron Mill who died in the great furnace fire of July 1911. They gave their breath "
@@ -32,6 +32,19 @@ pub fn first_visit(state: Game) -> Page {
 }
 
 pub fn respond(edit state: Game, line: Str, edit page: Page) -> Outcome {
+  claim same_inscription(old state.plaque.cells, state.plaque.cells)
+
+  // Whatever is typed, the lichen loses a cell only if the line says to scrub that cell's patch.
+  claim every at, before in old state.plaque.cells {
+    if before.surface is :covered and state.plaque.cells[at].surface is not :covered {
+      command.parse(line) is :tend(:scrub, names) and is_named(old state.plaque, names, at)
+    }
+  }
+
+  // Only waiting passes time, so a watering or a fence lasts until then. Talk changes nothing.
+  claim if command.parse(line) is not :wait { state.visit == old state.visit }
+  claim if command.parse(line) is not :wait | :tend(_, _) { identical(state, old state) }
+
   match command.parse(line) {
     :ask(topic) => page.show_reply(state, topic)
     :tend(chore, names) => tend(edit state, chore, names, edit page)
@@ -76,7 +89,19 @@ fn show_help(edit page: Page) {
   )
 }
 
+pub spec fn is_named(stone: Plaque, names: [Text], at: Int) -> Bool {
+  any name in names { stone.patch_named(name) is some(patch) and patch.holds(at) }
+}
+
 fn tend(edit state: Game, chore: Chore, names: [Text], edit page: Page) {
+  claim same_inscription(old state.plaque.cells, state.plaque.cells)
+  claim state.visit == old state.visit
+  claim every at, before in old state.plaque.cells {
+    if before.surface is :covered and state.plaque.cells[at].surface is not :covered {
+      chore is :scrub and is_named(old state.plaque, names, at)
+    }
+  }
+
   // One mistyped name cancels the whole line, since scrubbing can't be undone.
   patches = names.filter_map(name => state.plaque.patch_named(name))
   if patches.is_empty() or patches.size < names.size {
