@@ -2,7 +2,7 @@
 part proofs/decade
 
 import random
-import ./facts { Fact }
+import ./facts { Fact, Subject }
 import ./history { VisitNumber }
 import ./letters { occurrences }
 import ./plaque {
@@ -40,7 +40,22 @@ pub fn Game.new(take carved: Plaque, seed: Int) -> Game {
 
 pub fn Game.is_last_visit(self) -> Bool { @visit == history.visit_count - 1 }
 
+pub spec fn is_about(subject: Subject, topic: Topic) -> Bool {
+  match topic {
+    :weather => subject is :air | :sky | :warmth
+    :town => subject is :works | :people | :the_dead
+    :itself => subject is :care | :size | :visitor
+    :farewell => subject is :parting | :visitor | :promise
+  }
+}
+
 pub fn Game.full_answer(self, topic: Topic) -> Answer {
+  claim every fact in result { is_about(fact.subject, topic) }
+
+  // The weather and the town are those of this visit.
+  claim if topic is :weather { result == history.visits[@visit].weather }
+  claim if topic is :town { result == history.visits[@visit].town }
+
   // It doesn't contradict itself, so no part of it can contradict the whole.
   claim result[0].subject != result[1].subject
     and result[0].subject != result[2].subject

@@ -78,6 +78,23 @@ test "the lichen remembers its care until a visit goes by without any" {
   expect game.full_answer(:itself) == [:untended, :small, :you_grown]
 }
 
+test "it sees you grow up and grow old, and feels itself spread" (seed: Int) {
+  var game = Game.new(Plaque.carve(inscription.repeat(3)) else panic("it has letters"), seed)
+  var you = List<Fact>(), sizes = List<Fact>()
+  loop {
+    [_, size, visitor] = game.full_answer(:itself)
+    expect game.full_answer(:farewell) == [:goodbye, visitor, :will_remember]
+    sizes.push(size)
+    you.push(visitor)
+    if game.is_last_visit() { break }
+    game.pass_decade()
+  }
+
+  expect you == [Fact.you_young] + List.filled(5, Fact.you_grown) + List.filled(4, Fact.you_old)
+  expect sizes
+    == [:speck, :speck, :small, :small, :small, :middling, :middling, :middling, :middling, :broad]
+}
+
 type PatchIndex = Int where 0 <= it < 18
 type Move = tend(Chore, PatchIndex) | wait | ask(Topic)
 

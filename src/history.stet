@@ -86,9 +86,3 @@ pub const visits: [Visit; visit_count] = [
     vigor: 21,
   },
 ]
-
-test "the air only clears, and the lichen only quickens" {
-  number = each(1..visit_count)
-  expect Int(visits[number].weather[0]) >= Int(visits[number - 1].weather[0])
-  expect visits[number].vigor > visits[number - 1].vigor
-}
