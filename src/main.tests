@@ -1,5 +1,11 @@
 // These tests play the real main on a simulated machine.
 import server/scenarios { run_command }
+import ./game { Chore, Topic }
+import ./letters { Letters }
+import ./plaque { Patch }
+import ./reader { Spot }
+import ./speech
+import ./search
 
 // Returns all that was printed, with the line breaks taken out.
 fn transcript(lines: [Str]) -> Text {
@@ -62,4 +68,148 @@ test "the narrator says where to find what's lacking" with scenarios {
 test "the narrator names just the subjects that a short reply tells of" with scenarios {
   printed = transcript(["Rain", "water c1 d1", "wait", "weather"])
   expect printed.contains("With enormous effort, the lichen speaks of the sky. \"rain.\"")
+}
+
+// Some of these leave the lichen with little to say, and one is longer than a row.
+const carved_words: List<Text> = [
+  "In memory of the sixty-four men, women and boys of Blackwater",
+  "They gave their breath. Quiet be their sleep.",
+  "Zoë",
+  "1911",
+  "Hmm",
+  "Ow!",
+  "rain fog cold",
+  "xyzzyxyzzyxyzzyxyzzyxyzzyxyzzyxyzzy",
+]
+
+type WordIndex = Int where 0 <= it < 8
+type Words = List<WordIndex> where it.size <= 8
+type Chores = List<(Chore, u8)> where it.size <= 4
+
+fn inscription_of(words: Words) -> Text {
+  words.map(index => carved_words[index]).join(" ") + " RIP"
+}
+
+// A line that's typed, and the game as it should stand afterward.
+data Turn { line: Text, state: Game }
+
+// Does each visit's chores, and then asks about everything.
+fn whole_life(take state: Game, chores: [Chores; 10]) -> List<Turn> {
+  var turns = List<Turn>()
+  for number, todo in chores {
+    for (chore, place) in todo {
+      patch = Patch { index: Int(place) % (state.plaque.last_patch().index + 1) }
+      state.tend(chore, patch) catch _ {}
+      turns.push(Turn { line: "{chore.name} {patch.name()}", state })
+    }
+
+    for line in ["look", "weather", "town", "itself", "find {Char("EZQMRAOIHT"[number])}"] {
+      turns.push(Turn { line, state })
+    }
+
+    if number == 9 { break }
+    state.pass_decade()
+    turns.push(Turn { line: "wait", state })
+  }
+
+  turns + [Turn { line: "goodbye", state }]
+}
+
+// Returns the picture, which has to show the plaque that the claims are about.
+fn checked_picture(page: Str, state: Game) -> List<Spot> {
+  spots = reader.picture(page)
+  expect spots.map(spot => (spot.glyph, spot.surface))
+    == state.plaque.cells.map(cell => (cell.glyph, cell.surface))
+  expect reader.its_letters(page) == reader.under_lichen(spots)
+  expect reader.under_lichen(spots) == state.plaque.covered_letters()
+  spots
+}
+
+fn with_added(stock: Letters, added: Letters) -> Letters {
+  var sum = stock
+  for letter, count in added.counts { sum.counts[letter] += count }
+  sum
+}
+
+fn fullness_of(reply: speech.Reply) -> Int {
+  if reply is :words(clauses) { clauses.sum(clause => search.fullness(clause)) } else { 0 }
+}
+
+fn check_reply(page: Str, topic: Topic, state: Game, spots: [Spot]) {
+  prose = reader.prose(page)
+  shown = reader.under_lichen(spots)
+  answer = state.full_answer(topic)
+  reply = state.ask(topic)
+
+  quoted = reader.between(prose, "\"", "\"")
+  expect (quoted else "") == reply.spoken()
+  expect shown.after_spelling(quoted else "") is not none
+
+  if reply is :words(clauses) {
+    subjects = reader.between(prose, "speaks of ", ".") else panic("it doesn't say of what")
+    for at, fact in answer {
+      expect subjects.contains(fact.subject.title) == (clauses[at] != "")
+    }
+  }
+
+  lacks = reader.between(prose, "It lacks ", ".")
+  expect (lacks is none) == (quoted is not none)
+  if lacks is some(list) {
+    lacking = reader.letters_listed(list, spots)
+    expect reply == :silence(lacking)
+    expect speech.reply(answer, with_added(shown, lacking), shown).spoken() != ""
+  }
+
+  advice = reader.between(prose, "It could say more if it gained ", ".")
+  if advice is some(list) {
+    grown = with_added(shown, reader.letters_listed(list, spots))
+    expect fullness_of(speech.reply(answer, grown, grown)) > fullness_of(reply)
+    expect not prose.contains("The plaque has no") and not prose.contains("already covers")
+  }
+
+  if state.is_last_visit() {
+    expect advice is none and not prose.contains("lies bare")
+  } else if (lacks else advice) is some(list) {
+    for letter in reader.letters_listed(list, spots).list() {
+      reader.expect_whereabouts(page, "{letters.capital(letter)}", spots)
+    }
+  }
+}
+
+test "all through a life, the reply, the letters and the picture agree with the game" (
+  seed: u16,
+  words: Words,
+  chores: [Chores; 10],
+) with scenarios {
+  set_time_limit(120s)
+  inscription = inscription_of(words)
+  arrival = Game.new(Plaque.carve(inscription) else panic("it has letters"), seed)
+  turns = whole_life(arrival, chores)
+  var printed = ""
+  scenarios.run(main, autostart: false, () => {
+    typed = turns.map(turn => turn.line).join("\n")
+    run = run_command("--seed {seed}", input: "{inscription}\n{typed}")
+    expect run.exit_code == 0 and run.stderr == ""
+    printed = run.stdout
+  })
+
+  // The introduction and the first visit come before any turn.
+  pages = printed.split_text("\n\n\n").list()
+  expect pages.size == 2 + turns.size
+  var spots = checked_picture(pages[1], arrival)
+  expect spots.all(spot => spot.surface is :bare | :covered)
+  expect spots.map(spot => spot.glyph.trim()).join("")
+    == unicode.upper(inscription.replace(" ", ""))
+
+  for at, turn in turns {
+    page = pages[2 + at]
+    match turn.line.words().list() {
+      ["look" | "wait"] => spots = checked_picture(page, turn.state)
+      ["find", name] => reader.expect_whereabouts(page, name, spots)
+      ["goodbye"] => check_reply(page, :farewell, turn.state, spots)
+      [name] =>
+        check_reply(page, Topic.from_name(name) else panic("it's a topic"), turn.state, spots)
+      else => {}
+    }
+  }
 }
