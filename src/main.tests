@@ -47,6 +47,32 @@ test "a mistyped patch costs nothing, and a fourth chore is refused" with scenar
   expect printed.contains("(0 chores left) It's too dark now to scrub F1.")
 }
 
+test "the narrator says what a chore did, or why it wasn't done" with scenarios {
+  printed = transcript([
+    "Rest",
+    "water c1",
+    "water c1",
+    "wait",
+    "water c1",
+    "scrub c1 c1",
+    "wait\n".repeat(8),
+    "water a1",
+  ])
+  expect printed.contains("You water C1. The lichen will make for the damp. (2 chores left)")
+  expect printed.contains("There's no need to water C1 again today.")
+  expect printed.contains("The lichen already covers all of C1.")
+  expect printed.contains("You scrub C1. The crumbs will take root elsewhere. (2 chores left)")
+  expect printed.contains("There's no need to scrub C1 again today.")
+  expect printed.ends_with("You are past chores now. Stay and talk, and then say \"goodbye\".")
+  expect transcript(["", "scrub a1"]).contains("You scrub A1. Nothing will settle there")
+}
+
+test "a line that it can't act on gets a hint" with scenarios {
+  expect transcript(["", "sing"]).ends_with("(Or try \"help\".)")
+  expect transcript(["", "find cat"]).ends_with("Name one letter, as in \"find S\".")
+  expect transcript(["", "help"]).ends_with("daylight for 3 chores, and talk is free.")
+}
+
 test "the tenth visit is the last" with scenarios {
   printed = transcript(["", "wait\n".repeat(10), "weather"])
   expect printed.contains("~ 2042. You are 98. ~")

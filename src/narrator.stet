@@ -161,3 +161,4 @@ expect tally(Letters.in_text("tee ae")) == "a e×3 t"
 expect listed(Letters.in_text("h"), Letters {}) == "an H"
 expect listed(Letters.in_text("coos"), Letters {}) == "a C, 2 O's and an S"
 expect listed(Letters.in_text("oos"), Letters.in_text("so")) == "2 more O's and another S"
+expect listed(Letters.in_text("mmm"), Letters {}) == "3 M's"

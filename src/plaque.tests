@@ -17,14 +17,18 @@ test "an accented letter counts as the plain one, and other marks count as nothi
   expect carved("Zoë Bre\u{301}l, 1931 安").carved_letters() == Letters.in_text("zoebrel")
 }
 
+expect carved("aØŁÆ").carved_letters() == Letters.in_text("a")
+
 test "control characters aren't carved" {
   expect rows(carved("a\u{1b}\u{202e}b")) == rows(carved("ab"))
 }
 
 test "an inscription needs a letter" { expect Plaque.carve(each("", " ", "1931!", "安息")) is none }
 
-test "any inscription fills whole rows" (inscription: Text) {
-  expect carved("a {inscription}").cells.size % row_width == 0
+test "any inscription fills whole rows of bare stone" (inscription: Text) {
+  cells = carved("a {inscription}").cells
+  expect cells.size % row_width == 0
+  expect cells.all(cell => cell.surface is :bare)
 }
 
 test "patches are named by column and row" {

@@ -85,7 +85,7 @@ test "the letters that it wishes for make its reply fuller" (
   answer: Answer,
   owned: List<letters.Letter>,
 ) {
-  var covered = Letters {}
+  var covered = Letters { counts: [each(0, 1, 3, 30); 26] }
   for letter in owned { covered.counts[letter] += 1 }
   before = clauses_from(answer, covered)
   wanted = wish(answer, before, covered, Letters { counts: [999; 26] }) else {
