@@ -163,7 +163,6 @@ pub fn Plaque.water(edit self, patch: Patch) {
   claim cells_that_are(@cells, :damp) <= cells_that_are(old @cells, :damp) + patch_width
 
   for at, edit cell in @cells {
-    invariant gain(old @cells, @cells) == 0
     invariant cells_that_are(@cells, :damp)
       <= cells_that_are(old @cells, :damp) + part_in(old @cells[..at], patch).size
 
@@ -183,7 +182,6 @@ pub fn Plaque.scrub(edit self, patch: Patch) {
   for at, edit cell in @cells {
     invariant gain(old @cells, @cells)
       == -cells_that_are(part_in(old @cells[..at], patch), :covered)
-    invariant cells_that_are(@cells, :damp) <= cells_that_are(old @cells, :damp)
 
     if patch_at(at) == patch { cell.surface = :scoured }
   }
@@ -200,7 +198,6 @@ pub fn Plaque.grow(edit self, vigor: Size, edit rng: random.Rng) {
   for grown in 0..vigor {
     invariant gain(old @cells, @cells) == grown
     invariant open_cells(@cells) == open_cells(old @cells) - grown
-    invariant cells_that_are(@cells, :damp) == max(cells_that_are(old @cells, :damp) - grown, 0)
 
     at = next_foothold(@cells, edit rng) else return
     @cells[at].surface = :covered

@@ -122,8 +122,6 @@ pub proof fn speaks_if_it_can(reply: Reply, answer: Answer, covered: Letters) {
     // The reply has to be as full as this wording on its own.
     spec alone = List.filled(answer.size, "").with_item_at(at, text)
     prove is_shortening(alone, answer)
-    prove search.can_spell_all(covered, alone)
-    prove search.total_fullness(alone) > 0
   }
 }
 

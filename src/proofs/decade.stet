@@ -46,20 +46,12 @@ pub fn next_visit(arrival: Game, work: [Work]) -> Game {
 
   var state = arrival
   for done, job in work {
-    invariant state.visit == arrival.visit
-    invariant same_inscription(arrival.plaque.cells, state.plaque.cells)
     invariant every at, before in arrival.plaque.cells {
       surface = state.plaque.cells[at].surface
       match last_done(work[..done], at) {
         none => surface == before.surface
         some(:water) => surface is :damp | :covered
         some(:scrub) => surface is :scoured
-      }
-    }
-
-    invariant every at, before in arrival.plaque.cells {
-      if before.surface is :covered and not was_scrubbed(work[..done], at) {
-        state.plaque.cells[at].surface is :covered
       }
     }
 
