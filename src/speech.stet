@@ -44,7 +44,7 @@ fn sentences(clauses: [Text]) -> Text {
 pub spec fn is_faithful(reply: Reply, answer: Answer) -> Bool {
   match reply {
     :words(clauses) => is_shortening(clauses, answer)
-    :grunt(sound) => grunts_for(answer).has(sound)
+    :grunt(sound) => phrasebook.grunts(answer[0].feeling).has(sound)
     :silence(_) => true
   }
 }
@@ -94,14 +94,14 @@ proof fn letters_only_break_ties(clauses: [Text], answer: Answer) {
 }
 
 pub spec fn is_longest_grunt(sound: Text, answer: Answer, covered: Letters) -> Bool {
-  every rival in grunts_for(answer) {
+  every rival in phrasebook.grunts(answer[0].feeling) {
     if can_spell(covered, rival.bytes) { rival.size <= sound.size }
   }
 }
 
 // A silent lichen can't even grunt, and lacks exactly the letters for something suitable.
 pub spec fn is_rightly_silent(lacking: Letters, answer: Answer, covered: Letters) -> Bool {
-  every sound in grunts_for(answer) { not can_spell(covered, sound.bytes) }
+  every sound in phrasebook.grunts(answer[0].feeling) { not can_spell(covered, sound.bytes) }
     and any text in suitable(answer) { lacking == covered.lacking_for(text) }
 }
 
@@ -173,6 +173,11 @@ pub fn grunts_for(answer: Answer) -> [Text] { phrasebook.grunts(answer[0].feelin
 
 // Any one of these would do as a reply.
 pub fn suitable(answer: Answer) -> List<Text> {
+  claim every text in result {
+    phrasebook.grunts(answer[0].feeling).has(text)
+      or any fact in answer { phrasebook.wordings(fact).has(text) }
+  }
+
   answer.flat_map(fact => phrasebook.wordings(fact)) + grunts_for(answer)
 }
 
