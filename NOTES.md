@@ -2,6 +2,7 @@
 
 ## Open questions about the spec
 - What makes one reply "fuller" than another? Here, a full answer tells three facts. The reply that tells more of them is fuller, and between two that tell as many, the one with more letters.
+- Enough for when? The lacking letters would be enough for today's answer, but new letters only arrive with the next visit, when the facts have moved on. So a player can water just what the narrator names, and still meet silence, as with `--seed 2`, the usual inscription and the weather in 1952. Should the narrator look ahead instead?
 - Does the game end? Here it lasts one life: ten visits, from 1952 to 2042. Nothing is saved between runs.
 
 ## Rules that must always hold
@@ -14,9 +15,9 @@
 
 ## Other rules
 - An inscription is carved in capitals, 30 cells to a row, and can be any length. It needs a letter from A to Z, or it's asked for again.
-- An accented letter counts as its plain one. Digits, punctuation and other scripts are carved but give no letter, and control characters are dropped.
+- An accented letter counts as its plain one. Digits, punctuation, other scripts and letters of their own such as Ø, Ł and Æ are carved but give no letter, and control characters are dropped.
 - Spaces and punctuation in a reply cost nothing.
-- The lichen grunts only when it can spell no words.
+- The lichen grunts only when it can spell no words, and then gives the longest grunt that it can.
 - The letters that are called lacking are the fewest that would do, preferring ones that the plaque has.
 - It starts on 5 cells, and gains from 6 in the first decade to 21 in the last, whatever the plaque's size. Each watering adds 2, and each cell scrubbed off adds 1.
 - Scrubbing takes letters away at once, while watering shows at the next visit. If a patch gets both, the later chore decides whether it's damp or fenced off.

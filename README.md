@@ -29,11 +29,26 @@ Each visit has daylight to water or scrub three patches. After a reply, the narr
 
 ## What's proved
 
-- No reply uses a letter more often than the lichen covers it.
-- A full answer is three facts on three different subjects. Every reply in words is made of whole phrasebook wordings of those facts, and a grunt is one of those for the first fact's feeling. That the English wordings mean what their facts do is only tested, against a list of telltale words.
-- Given its letters, no choice of wordings that it could spell is fuller than the one it gives. The measure of fullness is only tested.
-- Given its letters, it's silent only when it can spell neither a wording nor a grunt, and the letters it then lacks are exactly those missing from one of them.
-- Tending and waiting never change the inscription, and the lichen loses only what you scrub.
-- In a decade it stays off what you scrubbed, and takes no dry stone until it has all that you watered.
+The claims are in src/game.stet, src/proofs/decade.stet, src/speech.stet and src/conversation.stet. They cover calls that return: indexes and arithmetic that aren't proved safe are checked at run time.
 
-Only tested: carving the inscription, how much the lichen grows and how it creeps, the narrator's advice, reading commands, and printing the plaque and the replies. Indexes and arithmetic that aren't proved safe are checked at run time.
+Of every reply that the game works out:
+
+- It uses no letter more often than the lichen covers it.
+- Its full answer is three facts, on three different subjects of the topic asked. A reply in words is made of whole phrasebook wordings of those facts, and a grunt is one of those for the first fact's feeling.
+- No choice of wordings that the covered letters can spell tells more facts, or as many with more letters. It grunts only when it can spell no wording, and then gives the longest grunt that it can.
+- It's silent only when it can spell neither. The letters that it then lacks are exactly those missing from one wording or grunt, and a lichen that covered them too would not be silent on the same full answer.
+
+Of tending and waiting:
+
+- Nothing you type changes the inscription once it's carved. The lichen loses a cell only to a line that's read as scrubbing that patch, and a line that's read as neither a chore nor a wait changes nothing.
+- Watering wets a patch's open stone, and scrubbing clears and fences it. Each takes one chore and touches no other patch. A chore is refused just when the daylight is gone, it's the last visit, or it would change nothing.
+- In a decade the lichen gains that decade's growth, plus two cells for each watering and one for each cell scrubbed off, as far as there's open stone. That's at least six cells if there's room.
+- Whatever chores you do in a visit, at the next one the patches that you last scrubbed are bare. It covers all that you last watered, or else it took no other stone. After one or two waterings, it always covers them.
+
+## What's only tested
+
+- **The printed page.** The proofs stop at the reply and the plaque as values. Generated games are played through main and read back. The picture, "Its letters", the quoted reply, the lacking letters, the advice and where letters lie have to agree with each other and with those values.
+- **Reading commands,** which includes finding a patch by its name and doing the chore or the wait that was typed.
+- **What the English means.** Each wording has to use a telltale of its fact, or deny a rival's, and use none that's at odds with it. A wording that added something false in words that the list doesn't know would still pass. The scenes are checked against their facts in the same way, so far as they show them.
+- **Which letters are called lacking:** that they're the fewest, and that they're on the plaque if they can be.
+- The advice on how to say more, what the lichen believes of its care, its size and your age, carving the inscription, and how the lichen creeps.
