@@ -78,6 +78,18 @@ test "the lichen remembers its care until a visit goes by without any" {
   expect game.full_answer(:itself) == [:untended, :small, :you_grown]
 }
 
+test "scrubbing bare stone doesn't keep an old hurt fresh" {
+  var game = new_game(1)
+  patch = game.living_patch()
+  game.tend(:scrub, patch)
+  game.pass_decade()
+
+  // The patch was fenced off, so there's no lichen on it now.
+  game.tend(:scrub, patch)
+  game.pass_decade()
+  expect game.full_answer(:itself)[0] == :untended
+}
+
 test "it sees you grow up and grow old, and feels itself spread" (seed: Int) {
   var game = Game.new(Plaque.carve(inscription.repeat(3)) else panic("it has letters"), seed)
   var you = List<Fact>(), sizes = List<Fact>()
