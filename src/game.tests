@@ -110,6 +110,30 @@ test "it sees you grow up and grow old, and feels itself spread" (seed: Int) {
 type PatchIndex = Int where 0 <= it < 18
 type Move = tend(Chore, PatchIndex) | wait | ask(Topic)
 
+type Chores = List<(Chore, PatchIndex)> where it.size <= 3
+
+test "it tells of the last care that it felt, if that was in this visit or the one before" (
+  seed: Int,
+  life: [Chores; 9],
+) {
+  var game = new_game(seed), felt = Fact.untended, felt_in = 0
+  for visit, chores in life {
+    for (chore, index) in chores {
+      size_before = game.plaque.lichen_size()
+      game.tend(chore, Patch { index }) catch _ { continue }
+      if chore is :water or game.plaque.lichen_size() < size_before {
+        felt = if chore is :water { :watered } else { :scrubbed }
+        felt_in = visit
+      }
+
+      expect game.full_answer(:itself)[0] == if felt_in >= visit - 1 { felt } else { :untended }
+    }
+
+    game.pass_decade()
+    expect game.full_answer(:itself)[0] == if felt_in == visit { felt } else { :untended }
+  }
+}
+
 test "however it's tended, each letter of a reply can be crossed off the plaque" (
   seed: Int,
   moves: List<Move>,
