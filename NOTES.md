@@ -22,6 +22,7 @@
 - It starts on 5 cells, and gains from 6 in the first decade to 21 in the last, whatever the plaque's size. Each watering adds 2, and each cell scrubbed off adds 1.
 - Scrubbing takes letters away at once, while watering shows at the next visit. If a patch gets both, the later chore decides whether it's damp or fenced off.
 - A lichen that's scrubbed away or fenced in starts again from a spore.
+- The lichen tells of the last chore that it felt, in this visit or the one before, and is otherwise untended. It feels any watering, but not the scrubbing of bare stone.
 - A chore that would change nothing is refused and costs no daylight. One mistyped patch cancels its whole line.
 - The last visit has no chores and no advice. Waiting then ends the game, as quitting does at any time, with the lichen's goodbye. The end of input ends it without one.
 - A question that touches several topics is about the weather first, then the town, then the lichen.

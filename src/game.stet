@@ -24,7 +24,10 @@ pub type Game {
   // The extra cells that it will gain this decade, from water and from crumbs that were scrubbed
   // off.
   extra_growth: Size = 0,
-  last_chore: Chore? = none,
+  // The last chore that the lichen felt, in this visit and in the one before. It doesn't feel the
+  // scrubbing of bare stone.
+  care_today: Chore? = none,
+  care_last_visit: Chore? = none,
   rng: random.Rng,
 }
 
@@ -65,7 +68,7 @@ pub fn Game.full_answer(self, topic: Topic) -> Answer {
   match topic {
     :weather => history.visits[@visit].weather
     :town => history.visits[@visit].town
-    :itself => [care_fact(@last_chore), size_fact(@plaque.lichen_size()), you]
+    :itself => [care_fact(@care_today else @care_last_visit), size_fact(@plaque.lichen_size()), you]
     :farewell => [:goodbye, you, :will_remember]
   }
 }
@@ -190,13 +193,13 @@ pub fn Game.tend(edit self, chore: Chore, patch: Patch) {
     :water => {
       @plaque.water(patch)
       @extra_growth += growth_per_watering
-      @last_chore = :water
+      @care_today = :water
     }
     :scrub => {
       loosened = @plaque.cells_in(patch).count(cell => cell.surface is :covered)
       @plaque.scrub(patch)
       @extra_growth += loosened
-      if loosened > 0 { @last_chore = :scrub }
+      if loosened > 0 { @care_today = :scrub }
     }
   }
 }
@@ -245,7 +248,7 @@ pub fn Game.pass_decade(edit self) {
   @visit += 1
   @plaque.grow(history.visits[@visit].vigor + @extra_growth, edit @rng)
   @plaque.dry_out()
-  if @chores_left == chores_per_visit { @last_chore = none }
+  @care_last_visit = @care_today.take()
   @chores_left = chores_per_visit
   @extra_growth = 0
 }
