@@ -5,6 +5,11 @@ test "questions are asked in ordinary words" {
   expect parse(each("what is six times nine", "tell me about Mars")) == :unknown
 }
 
+test "a question about the temperature or the townsfolk isn't taken for one about the lichen" {
+  expect parse("Can you tell me the temperature?") == :ask(:weather)
+  expect parse("What do you know of the townsfolk?") == :ask(:town)
+}
+
 test "a chore takes any number of patches" {
   expect parse("Water B2, and c3") == :tend(:water, ["b2", "c3"])
   expect parse("scrub patch a1") == :tend(:scrub, ["a1"])
