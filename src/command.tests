@@ -1,3 +1,5 @@
+import ./plaque { Plaque }
+
 test "questions are asked in ordinary words" {
   expect parse(each("weather", "How's the WEATHER?", "are you cold")) == :ask(:weather)
   expect parse(each("ask about the town", "What do you make of the mill?")) == :ask(:town)
@@ -8,6 +10,15 @@ test "questions are asked in ordinary words" {
 test "a question about the temperature or the townsfolk isn't taken for one about the lichen" {
   expect parse("Can you tell me the temperature?") == :ask(:weather)
   expect parse("What do you know of the townsfolk?") == :ask(:town)
+}
+
+test "each subject that the narrator names can be asked about by that name" {
+  topic = each(Topic.weather, Topic.town, Topic.itself)
+  opening = each("", "What about ", "Can you tell me about ")
+  state = game.Game.new(Plaque.carve("Rest") else panic("it has letters"), 1)
+  for subject in state.full_answer(topic).map(fact => fact.subject) {
+    expect (subject, parse("{opening}{subject.title}?")) == (subject, :ask(topic))
+  }
 }
 
 test "a chore takes any number of patches" {
