@@ -25,4 +25,4 @@
 - The lichen tells of the last chore that it felt, in this visit or the one before, and is otherwise untended. It feels any watering, but not the scrubbing of bare stone.
 - A chore that would change nothing is refused and costs no daylight. One mistyped patch cancels its whole line.
 - The last visit has no chores and no advice. Waiting then ends the game, as quitting does at any time, with the lichen's goodbye. The end of input ends it without one.
-- A question that touches several topics is about the weather first, then the town, then the lichen.
+- A question's topic is found by cue words, which include the name of each subject that the narrator says it speaks of. One that touches several topics is about the weather first, then the town, then the lichen, so any other question with "you" in it is about the lichen.

@@ -43,10 +43,10 @@ fn patch_names(words: [Str]) -> List<Text> {
 // The first topic that matches wins, since any question may have "you" in it.
 const cues: List<(Topic, Text)> = [
   (:weather, "weather air sky rain raining sun sunny snow snowing fog foggy mist wind windy"),
-  (:weather, "cold warm hot smoke smog soot"),
+  (:weather, "temperature cold warm hot smoke smog soot"),
   (:town, "town mill factory works chimneys people workers men women children folk street lane"),
-  (:town, "news dead died memorial plaque names"),
-  (:itself, "you your yourself itself self lichen hello hi"),
+  (:town, "townsfolk news dead died memorial plaque names"),
+  (:itself, "you your yourself itself self lichen hello hi keeping size"),
 ]
 
 fn topic_of(words: [Str]) -> Topic? {
