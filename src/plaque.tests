@@ -19,6 +19,10 @@ test "an accented letter counts as the plain one, and other marks count as nothi
 
 expect carved("aØŁÆ").carved_letters() == Letters.in_text("a")
 
+test "a fraction, a power or an accent used as an apostrophe is carved as it was typed" {
+  expect rows(carved("O´Brien, aged 8½, 10²"))[0].trim() == "O´BRIEN, AGED 8½, 10²"
+}
+
 test "control characters aren't carved" {
   expect rows(carved("a\u{1b}\u{202e}b")) == rows(carved("ab"))
 }
