@@ -23,6 +23,24 @@ test "a fraction, a power or an accent used as an apostrophe is carved as it was
   expect rows(carved("O´Brien, aged 8½, 10²"))[0].trim() == "O´BRIEN, AGED 8½, 10²"
 }
 
+// These blocks have the fractions, powers, spacing accents, and styled letters and digits.
+test "a character that gives the lichen no letter is carved as itself, in capitals" {
+  (first, end) = each((0xa1, 0x3400), (0xfb00, 0x10000), (0x1d400, 0x1d800))
+  for code in first..end {
+    char = Char.of(u32(code)) else panic("none of these is a surrogate")
+    if not unicode.is_printable(char) { continue }
+
+    stone = carved("a {char}")
+    if stone.carved_letters().total() > 1 { continue }
+    expect (code, unicode.nfc(rows(stone)[0].trim()))
+      == (code, unicode.nfc(unicode.upper("a {char}")))
+  }
+}
+
+test "a styled or joined letter is carved as the letters that it stands for" {
+  expect rows(carved("Ｒ𝐞ﬆ Ⅳ ĳ"))[0].trim() == "REST IV IJ"
+}
+
 test "control characters aren't carved" {
   expect rows(carved("a\u{1b}\u{202e}b")) == rows(carved("ab"))
 }
