@@ -15,7 +15,7 @@
 
 ## Other rules
 - An inscription is carved in capitals, 30 cells to a row, and can be any length. It needs a letter from A to Z, or it's asked for again.
-- An accented letter counts as its plain one. Digits, punctuation, other scripts and letters of their own such as Ø, Ł and Æ are carved but give no letter, and control characters are dropped.
+- An accented letter counts as its plain one. A styled letter, or a sign that stands for letters, such as ﬆ, Ⅳ or ™, is carved as those letters. Digits, fractions, punctuation, other scripts and letters of their own such as Ø, Ł and Æ are carved as they were typed but give no letter, and control characters are dropped.
 - Spaces and punctuation in a reply cost nothing.
 - The lichen grunts only when it can spell no words, and then gives the longest grunt that it can.
 - The letters that are called lacking are the fewest that would do, preferring ones that the plaque has.

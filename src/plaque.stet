@@ -42,11 +42,19 @@ pub fn Plaque.carve(inscription: Str) -> Plaque? {
 fn carved_words(inscription: Str) -> List<List<Cell>> {
   var visible = ""
   for char in inscription.chars {
-    if char.is_space() or unicode.is_printable(char) { visible.push_char(char) }
+    if char.is_space() or unicode.is_printable(char) { visible.add(as_carved(char)) }
   }
 
-  capitals = unicode.upper(unicode.nfkc(visible))
+  capitals = unicode.upper(unicode.nfc(visible))
   unicode.words(capitals).map(word => unicode.graphemes(word).map(glyph => carved_cell(glyph)))
+}
+
+// A styled or joined letter, such as Ｒ or ﬆ, is carved plain, so that the lichen can use it.
+// Anything else stays as it is, since its plain form may mean something else: 10² would be 102.
+fn as_carved(char: Char) -> Text {
+  plain = unicode.nfkc("{char}")
+  has_letter = unicode.nfd(unicode.upper(plain)).bytes.any(byte => byte.is_letter())
+  if has_letter { plain } else { "{char}" }
 }
 
 fn carved_cell(glyph: Str) -> Cell {
