@@ -91,6 +91,11 @@ test "the narrator says where to find what's lacking" with scenarios {
   expect printed.ends_with("The plaque has no Z.")
 }
 
+test "the narrator says when the plaque has too few of a lacking letter" with scenarios {
+  printed = transcript(["Tom", "wait", "wait", "wait", "scrub c1 d1", "weather"])
+  expect printed.ends_with("It lacks 2 M's. M lies bare in D1. But the plaque has only 1 M.")
+}
+
 test "the narrator names just the subjects that a short reply tells of" with scenarios {
   printed = transcript(["Rain", "water c1 d1", "wait", "weather"])
   expect printed.contains("With enormous effort, the lichen speaks of the sky. \"rain.\"")
