@@ -201,19 +201,16 @@ fn check_reply(page: Str, topic: Topic, state: Game, spots: [Spot]) {
   if state.is_last_visit() {
     expect advice is none and not prose.contains("lies bare")
   } else if (lacks else advice) is some(list) {
-    for letter in reader.letters_listed(list, spots).list() {
-      reader.expect_whereabouts(page, "{letters.capital(letter)}", spots)
+    wanted = reader.letters_listed(list, spots)
+    for letter in wanted.list() {
+      name = "{letters.capital(letter)}"
+      reader.expect_whereabouts(page, name, spots)
+      reader.expect_enough_or_warning(page, name, wanted.counts[letter], spots)
     }
   }
 }
 
-test "all through a life, the reply, the letters and the picture agree with the game" (
-  seed: u16,
-  words: Words,
-  chores: [Chores; 10],
-) with scenarios {
-  set_time_limit(120s)
-  inscription = inscription_of(words)
+fn check_life(seed: u16, inscription: Str, chores: [Chores; 10]) {
   arrival = Game.new(Plaque.carve(inscription) else panic("it has letters"), seed)
   turns = whole_life(arrival, chores)
   var printed = ""
@@ -243,4 +240,25 @@ test "all through a life, the reply, the letters and the picture agree with the 
       else => {}
     }
   }
+}
+
+test "all through a life, the reply, the letters and the picture agree with the game" (
+  seed: u16,
+  words: Words,
+  chores: [Chores; 10],
+) with scenarios {
+  set_time_limit(120s)
+  check_life(seed, inscription_of(words), chores)
+}
+
+// Many grunts need two of one of these letters, and such a plaque may have just one.
+type GruntLetter = o | m | r | s | e | f | t
+
+test "they agree on a plaque with too few letters to say much" (
+  seed: u16,
+  few: [GruntLetter; 3],
+  chores: [Chores; 10],
+) with scenarios {
+  set_time_limit(120s)
+  check_life(seed, few.map(letter => letter.name).join(""), chores)
 }

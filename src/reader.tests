@@ -90,3 +90,11 @@ pub fn expect_whereabouts(page: Str, name: Str, spots: [Spot]) {
     expect named.replace(" and ", ", ") == expected.join(", ")
   }
 }
+
+// A player who's told where a letter lies finds as many as are wanted, or else is warned.
+pub fn expect_enough_or_warning(page: Str, name: Str, wanted: Int, spots: [Spot]) {
+  carved = spots.filter(spot => spot.plain() == name)
+  uncovered = carved.count(spot => spot.surface is not :covered)
+  expect prose(page).contains("the plaque has only {carved.size} {name}")
+    == (0 < uncovered < wanted)
+}
