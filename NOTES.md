@@ -18,7 +18,7 @@
 - An accented letter counts as its plain one. A styled letter, or a sign that stands for letters, such as ﬆ, Ⅳ or ™, is carved as those letters. Digits, fractions, punctuation, other scripts and letters of their own such as Ø, Ł and Æ are carved as they were typed but give no letter, and control characters are dropped.
 - Spaces and punctuation in a reply cost nothing.
 - The lichen grunts only when it can spell no words, and then gives the longest grunt that it can.
-- The letters that are called lacking are the fewest that would do, preferring ones that the plaque has.
+- The letters that are called lacking are the fewest that would do, preferring ones that the plaque has. If it has none or too few of one, the narrator says so.
 - It starts on 5 cells, and gains from 6 in the first decade to 21 in the last, whatever the plaque's size. Each watering adds 2, and each cell scrubbed off adds 1.
 - Scrubbing takes letters away at once, while watering shows at the next visit. If a patch gets both, the later chore decides whether it's damp or fenced off.
 - A lichen that's scrubbed away or fenced in starts again from a spore.

@@ -60,7 +60,19 @@ fn Page.show_advice(edit self, stone: Plaque, answer: Answer, reply: Reply) {
 }
 
 fn whereabouts(stone: Plaque, wanted: Letters) -> Text {
-  Set.of(wanted.list()).map(letter => place_of(stone, letter)).join(" ")
+  carved = stone.carved_letters()
+  covered = stone.covered_letters()
+  var sentences = List<Text>()
+  for letter in Set.of(wanted.list()) {
+    sentences.push(place_of(stone, letter))
+    count = carved.counts[letter]
+    if 0 < count - covered.counts[letter] < wanted.counts[letter] {
+      name = "{letters.capital(letter)}"
+      sentences.push("But the plaque has only {count.with_noun(name, "{name}'s")}.")
+    }
+  }
+
+  sentences.join(" ")
 }
 
 pub fn place_of(stone: Plaque, letter: Letter) -> Text {
