@@ -16,6 +16,7 @@
 ## Other rules
 - An inscription is carved in capitals, 30 cells to a row, and can be any length. It needs a letter from A to Z, or it's asked for again.
 - An accented letter counts as its plain one. A styled letter, or a sign that stands for letters, such as ﬆ, Ⅳ or ™, is carved as those letters. Digits, fractions, punctuation, other scripts and letters of their own such as Ø, Ł and Æ are carved as they were typed but give no letter, and control characters are dropped.
+- A cell is two columns wide in the picture. If a glyph fills it, its lichen, water or scrubbing is drawn on a line beneath, and a glyph that's wider carries on in the next cell.
 - Spaces and punctuation in a reply cost nothing.
 - The lichen grunts only when it can spell no words, and then gives the longest grunt that it can.
 - The letters that are called lacking are the fewest that would do, preferring ones that the plaque has. If it has none or too few of one, the narrator says so.

@@ -3,6 +3,7 @@ import random
 import unicode
 import ./letters { Letter, Letters }
 
+pub const cell_columns = 2  // How wide a cell is on the screen.
 pub const patch_width = 5
 pub const patches_per_row = 6
 pub const row_width = patch_width * patches_per_row
@@ -46,7 +47,29 @@ fn carved_words(inscription: Str) -> List<List<Cell>> {
   }
 
   capitals = unicode.upper(unicode.nfc(visible))
-  unicode.words(capitals).map(word => unicode.graphemes(word).map(glyph => carved_cell(glyph)))
+  unicode.words(capitals).map(word => glyphs_in(word).map(glyph => carved_cell(glyph)))
+}
+
+// A character that's wider than a cell, such as a Hindi conjunct, carries on in the next.
+fn glyphs_in(word: Str) -> List<Text> {
+  var glyphs = List<Text>()
+  for grapheme in unicode.graphemes(word) {
+    var glyph = ""
+    for char in grapheme.chars {
+      width = unicode.char_width(char)
+      if not glyph.is_empty()
+          and width > 0
+          and unicode.display_width("{glyph}{char}") > cell_columns {
+        glyphs.push(replace(edit glyph, ""))
+      }
+
+      glyph.push_char(char)
+    }
+
+    glyphs.push(glyph)
+  }
+
+  glyphs
 }
 
 // A styled or joined letter, such as Ｒ or ﬆ, is carved plain, so that the lichen can use it.
