@@ -13,6 +13,15 @@ pub type Reply =
   | silence(lacking: Letters)
 
 pub fn Reply.spoken(self) -> Text {
+  // The text has all of the reply's letters, and no others.
+  claim every letter in 0..26 {
+    occurrences(result.bytes, letter) == match self {
+      :words(clauses) => search.total_uses(clauses, letter)
+      :grunt(sound) => occurrences(sound.bytes, letter)
+      :silence(_) => 0
+    }
+  }
+
   match self {
     :words(clauses) => sentences(clauses)
     :grunt(sound) => sentences([sound])
