@@ -99,6 +99,7 @@ pub fn Game.ask(self, topic: Topic) -> Reply {
   }
 
   claim speech.is_faithful(result, @full_answer(topic))
+  claim speech.is_never_blank(result)
 
   // It has the use of every letter that it covers.
   claim speech.is_fullest(result, @full_answer(topic), @plaque.covered_letters())

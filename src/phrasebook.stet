@@ -18,6 +18,9 @@ const are_wordings_clause_sized: Bool =
 
 const are_grunts_longest_first: Bool = grunts_by_feeling.all(texts => is_longest_first(texts))
 
+const are_grunts_audible: Bool =
+  grunts_by_feeling.all(texts => texts.all(text => not text.is_empty()))
+
 // Three of these together have fewer letters than telling one more fact is worth.
 pub fn is_clause_sized(text: Str) -> Bool { 0 < text.size * 3 < search.worth_of_telling }
 
@@ -37,7 +40,9 @@ pub fn wordings(fact: Fact) -> [Text] {
 
 pub fn grunts(feeling: Feeling) -> [Text] {
   claim is_longest_first(result)
+  claim every text in result { not text.is_empty() }
 
+  prove are_grunts_audible
   prove are_grunts_longest_first
   grunts_by_feeling[Int(feeling)]
 }

@@ -13,6 +13,12 @@ pub type Reply =
   | silence(lacking: Letters)
 
 pub fn Reply.spoken(self) -> Text {
+  claim result.is_empty() == match self {
+    :words(clauses) => search.total_fullness(clauses) == 0
+    :grunt(sound) => sound.is_empty()
+    :silence(_) => true
+  }
+
   // The text has all of the reply's letters, and no others.
   claim every letter in 0..26 {
     occurrences(result.bytes, letter) == match self {
@@ -30,12 +36,15 @@ pub fn Reply.spoken(self) -> Text {
 }
 
 fn sentences(clauses: [Text]) -> Text {
+  claim result.is_empty() == (search.total_fullness(clauses) == 0)
   claim every letter in 0..26 {
     occurrences(result.bytes, letter) == search.total_uses(clauses, letter)
   }
 
   var text = ""
   for at, clause in clauses {
+    invariant search.total_fullness(clauses[..at]) >= 0
+    invariant text.is_empty() == (search.total_fullness(clauses[..at]) == 0)
     invariant every letter in 0..26 {
       occurrences(text.bytes, letter) == search.total_uses(clauses[..at], letter)
     }
@@ -114,6 +123,15 @@ pub spec fn is_rightly_silent(lacking: Letters, answer: Answer, covered: Letters
     and any text in suitable(answer) { lacking == covered.lacking_for(text) }
 }
 
+// The player always gets something: the lichen makes a sound, or there's a letter that it lacks.
+pub spec fn is_never_blank(reply: Reply) -> Bool {
+  if reply is :silence(lacking) {
+    any letter in 0..26 { lacking.counts[letter] > 0 }
+  } else {
+    not reply.spoken().is_empty()
+  }
+}
+
 // The lichen is silent only if it can spell nothing suitable.
 pub proof fn speaks_if_it_can(reply: Reply, answer: Answer, covered: Letters) {
   require is_fullest(reply, answer, covered)
@@ -141,6 +159,7 @@ pub fn reply(answer: Answer, covered: Letters, carved: Letters) -> Reply {
   claim is_fullest(result, answer, covered)
   claim if result is :grunt(sound) { is_longest_grunt(sound, answer, covered) }
   claim if result is :silence(lacking) { is_rightly_silent(lacking, answer, covered) }
+  claim is_never_blank(result)
 
   choices = answer.map(fact => ways_to_tell(fact))
   best = search.fullest(choices, covered) else panic("saying nothing takes no letters")
@@ -151,7 +170,12 @@ pub fn reply(answer: Answer, covered: Letters, carved: Letters) -> Reply {
   }
 
   goal = nearest(suitable(answer), covered, carved) else panic("every fact has wordings")
-  :silence(covered.lacking_for(goal))
+  lacking = covered.lacking_for(goal)
+  prove not can_spell(covered, goal.bytes) by {
+    speaks_if_it_can(:silence(lacking), answer, covered)
+  }
+
+  :silence(lacking)
 }
 
 // The fewest letters that would let one clause grow fuller while the others stay as they are.
