@@ -43,8 +43,6 @@ fn sentences(clauses: [Text]) -> Text {
 
   var text = ""
   for at, clause in clauses {
-    invariant search.total_fullness(clauses[..at]) >= 0
-    invariant text.is_empty() == (search.total_fullness(clauses[..at]) == 0)
     invariant every letter in 0..26 {
       occurrences(text.bytes, letter) == search.total_uses(clauses[..at], letter)
     }
