@@ -25,7 +25,7 @@ Type an inscription on one line, or press Enter for the usual one. Then:
 | `wait` | come back in ten years |
 | `look`, `help`, `quit` | see the plaque, read the rules, say goodbye |
 
-Each visit has daylight to water or scrub three patches. After a reply, the narrator says which letters would let the lichen say more.
+Each visit has daylight to water or scrub three patches. After a reply, the narrator suggests letters that would let the lichen say more of today's answer. By the next visit, it may have other things to say.
 
 ## What's proved
 
@@ -34,6 +34,7 @@ The claims are in src/game.stet, src/proofs/decade.stet, src/speech.stet and src
 Of every reply that the game works out:
 
 - It uses no letter more often than the lichen covers it.
+- It's never blank: the lichen makes a sound, or lacks at least one letter. The spoken text has all the letters of the wordings or the grunt that were chosen.
 - Its full answer is three facts, on three different subjects of the topic asked. A reply in words is made of whole phrasebook wordings of those facts, and a grunt is one of those for the first fact's feeling.
 - No choice of wordings that the covered letters can spell tells more facts, or as many with more letters. It grunts only when it can spell no wording, and then gives the longest grunt that it can.
 - It's silent only when it can spell neither. The letters that it then lacks are exactly those missing from one wording or grunt, and a lichen that covered them too would not be silent on the same full answer.
@@ -47,8 +48,8 @@ Of tending and waiting:
 
 ## What's only tested
 
-- **The printed page.** The proofs stop at the reply and the plaque as values. Generated games are played through main and read back. The picture, "Its letters", the quoted reply, the lacking letters, the advice and where letters lie have to agree with each other and with those values.
+- **The printed page.** The proofs stop at the reply and the plaque as values, and only count the letters of the spoken text. Generated games are played through main and read back. The picture, "Its letters", the quoted reply, the lacking letters, the advice and where letters lie have to agree with each other and with those values. Pictures with wide glyphs are read back by themselves, at the widths that Unicode gives, which a terminal may not follow.
 - **Reading commands,** which includes finding a patch by its name and doing the chore or the wait that was typed.
-- **What the English means.** Each wording has to use a telltale of its fact, or deny a rival's, and use none that's at odds with it. A wording that added something false in words that the list doesn't know would still pass. The scenes are checked against their facts in the same way, so far as they show them.
+- **What's in the phrasebook, and what the English means.** Each fact has at least twelve wordings. Each wording has to use a telltale of its fact, or deny a rival's, and use none that's at odds with it. A wording that added something false in words that the list doesn't know would still pass. The scenes are checked against their facts in the same way, so far as they show them.
 - **Which letters are called lacking:** that they're the fewest, and that they're on the plaque if they can be.
 - The advice on how to say more, what the lichen believes of its care, its size and your age, carving the inscription, and how the lichen creeps.
