@@ -53,6 +53,7 @@ pub spec fn is_about(subject: Subject, topic: Topic) -> Bool {
 }
 
 pub fn Game.full_answer(self, topic: Topic) -> Answer {
+  claim result.size == 3
   claim every fact in result { is_about(fact.subject, topic) }
 
   // The weather and the town are those of this visit.

@@ -94,7 +94,7 @@ test "it sees you grow up and grow old, and feels itself spread" (seed: Int) {
   var game = Game.new(Plaque.carve(inscription.repeat(3)) else panic("it has letters"), seed)
   var you = List<Fact>(), sizes = List<Fact>()
   loop {
-    [_, size, visitor] = game.full_answer(:itself)
+    [_, size, visitor] = game.full_answer(:itself) else panic("it has three facts")
     expect game.full_answer(:farewell) == [:goodbye, visitor, :will_remember]
     sizes.push(size)
     you.push(visitor)

@@ -5,7 +5,7 @@ import ./phrasebook
 import ./search
 
 // All that the lichen would tell if it had the letters. The first fact sets the mood.
-pub type Answer = [Fact; 3]
+pub type Answer = List<Fact> where 1 <= it.size <= 3
 
 pub type Reply =
   | words(clauses: List<Text>)  // There's one for each fact, which is empty if it's left unsaid.
