@@ -8,10 +8,10 @@ import ./speech
 import ./search
 
 // Returns all that was printed, with the line breaks taken out.
-fn transcript(lines: [Str]) -> Text {
+fn transcript(lines: [Str], seed: Int = 1) -> Text {
   var printed = ""
   scenarios.run(main, autostart: false, () => {
-    run = run_command("--seed 1", input: lines.join("\n"))
+    run = run_command("--seed {seed}", input: lines.join("\n"))
     expect run.exit_code == 0 and run.stderr == ""
     printed = run.stdout.words().list().join(" ")
   })
@@ -94,6 +94,15 @@ test "the narrator says where to find what's lacking" with scenarios {
 test "the narrator says when the plaque has too few of a lacking letter" with scenarios {
   printed = transcript(["Tom", "wait", "wait", "wait", "scrub c1 d1", "weather"])
   expect printed.ends_with("It lacks 2 M's. M lies bare in D1. But the plaque has only 1 M.")
+}
+
+test "watering where the narrator says breaks the silence at the next visit" with scenarios {
+  advice = transcript(["", "weather"], seed: 2)
+  expect advice.contains("no sound comes. It lacks a G.")
+
+  places = advice.cut_text("lies bare in ").1 else panic("it names no place")
+  printed = transcript(["", "water {places[..2]}", "wait", "weather"], seed: 2)
+  expect not printed.contains("no sound comes")
 }
 
 test "the narrator names just the subjects that a short reply tells of" with scenarios {
