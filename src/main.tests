@@ -2,6 +2,7 @@
 import server/scenarios { run_command }
 import ./game { Chore, Topic }
 import ./letters { Letters }
+import ./picture
 import ./plaque { Patch }
 import ./reader { Spot }
 import ./speech
@@ -270,4 +271,40 @@ test "they agree on a plaque with too few letters to say much" (
 ) with scenarios {
   set_time_limit(120s)
   check_life(seed, few.map(letter => letter.name).join(""), chores)
+}
+
+// The facts that the lichen will really have to tell at the next visit, if it's watered first.
+// Returns none if there's nothing left to water.
+fn answer_after_watering(take state: Game, topic: Topic) -> speech.Answer? {
+  dry = try state.plaque.cells.find_where(cell => cell.surface is :bare)
+  state.tend(:water, Patch { index: dry / plaque.patch_width }) catch _ { return none }
+  state.pass_decade()
+  state.full_answer(topic)
+}
+
+test "a lichen that gains the letters last named to the player isn't silent at the next visit" (
+  seed: u16,
+  words: Words,
+) {
+  var state = Game.new(Plaque.carve(inscription_of(words)) else panic("it has letters"), seed)
+  while not state.is_last_visit() {
+    spots = reader.picture(picture.draw(state.plaque).join("\n"))
+    for topic in [Topic.weather, Topic.town, Topic.itself] {
+      var page = Page {}
+      _ = conversation.respond(edit state, topic.name, edit page)
+      prose = page.lines.join(" ")
+      var grown = reader.under_lichen(spots)
+      named = reader.between(prose, "it will need ", ".")
+        else reader.between(prose, "if it gained ", ".")
+        else reader.between(prose, "It lacks ", ".")
+      if named is some(list) {
+        grown = with_added(grown, reader.letters_listed(list, spots))
+      }
+
+      answer = answer_after_watering(state, topic) else continue
+      expect speech.reply(answer, grown, grown).spoken() != ""
+    }
+
+    state.pass_decade()
+  }
 }
