@@ -25,7 +25,7 @@ Type an inscription on one line, or press Enter for the usual one. Then:
 | `wait` | come back in ten years |
 | `look`, `help`, `quit` | see the plaque, read the rules, say goodbye |
 
-Each visit has daylight to water or scrub three patches. After a reply, the narrator suggests letters that would let the lichen say more of today's answer. By the next visit, it may have other things to say.
+Each visit has daylight to water or scrub three patches. New letters only arrive with the next visit, so after a reply the narrator names those that the lichen will need to answer the same question then, or that would let it say more. Advice on a question about the lichen itself reckons on your watering it.
 
 ## What's proved
 

@@ -8,7 +8,7 @@ import ./letters { occurrences }
 import ./plaque {
   Cell, Patch, Plaque, Surface, cells_that_are, gain, open_cells, same_inscription, times_covered,
 }
-import ./speech { Answer, Reply }
+import ./speech { Advice, Answer, Reply }
 
 pub const chores_per_visit = 3
 const growth_per_watering = 2
@@ -132,6 +132,26 @@ pub proof fn lacking_letters_are_enough(silent: Game, grown: Game, topic: Topic)
   if grown.ask(topic) returns reply {
     speech.speaks_if_it_can(reply, grown.full_answer(topic), grown.plaque.covered_letters())
   }
+}
+
+// As much of the next visit's full answer as can be known today, or none if the question won't come
+// up again. It reckons on a watering, and leaves out the size, which depends on chores still to do.
+fn Game.coming_answer(self, topic: Topic) -> Answer? {
+  if @is_last_visit() { return none }
+
+  next = @visit + 1
+  match topic {
+    :weather => history.visits[next].weather
+    :town => history.visits[next].town
+    :itself => [:watered, visitor_fact(history.age(next))]
+    :farewell => none
+  }
+}
+
+// New letters only arrive with the next visit, so the advice is for the answer that it'll have
+// then.
+pub fn Game.advice(self, topic: Topic) -> Advice? {
+  speech.advice(try @coming_answer(topic), @plaque.covered_letters(), @plaque.carved_letters())
 }
 
 fn Game.refusal(self, chore: Chore, patch: Patch) -> Refusal? {

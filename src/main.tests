@@ -8,16 +8,23 @@ import ./reader { Spot }
 import ./speech
 import ./search
 
-// Returns all that was printed, with the line breaks taken out.
-fn transcript(lines: [Str], seed: Int = 1) -> Text {
+fn output(lines: [Str], seed: Int) -> Text {
   var printed = ""
   scenarios.run(main, autostart: false, () => {
     run = run_command("--seed {seed}", input: lines.join("\n"))
     expect run.exit_code == 0 and run.stderr == ""
-    printed = run.stdout.words().list().join(" ")
+    printed = run.stdout
   })
 
   printed
+}
+
+// Returns all that was printed, with the line breaks taken out.
+fn transcript(lines: [Str], seed: Int = 1) -> Text { reader.prose(output(lines, seed)) }
+
+// Returns just what was printed in answer to the last line.
+fn last_page(lines: [Str], seed: Int = 1) -> Text {
+  output(lines, seed).trim().split_text("\n\n\n").last() else panic("a split has a part")
 }
 
 test "the input can end at any point" with scenarios {
@@ -86,15 +93,17 @@ test "quitting says goodbye, and reads no more" with scenarios {
   expect not printed.contains("You ask")
 }
 
-test "the narrator says where to find what's lacking" with scenarios {
+test "the narrator says where to find what will be needed" with scenarios {
   printed = transcript(["Ow", "scrub c1 d1", "weather", "find z"])
-  expect printed.contains("It lacks an O and a W. O lies bare in C1. W lies bare in D1.")
+  expect printed.contains("It lacks an O and a W. To answer this in 1962,")
+  expect printed.contains("it will need an O and a W. O lies bare in C1. W lies bare in D1.")
   expect printed.ends_with("The plaque has no Z.")
 }
 
-test "the narrator says when the plaque has too few of a lacking letter" with scenarios {
+test "the narrator says when the plaque has too few of a needed letter" with scenarios {
   printed = transcript(["Tom", "wait", "wait", "wait", "scrub c1 d1", "weather"])
-  expect printed.ends_with("It lacks 2 M's. M lies bare in D1. But the plaque has only 1 M.")
+  expect printed.contains("It lacks 2 M's. To answer this in 1992,")
+  expect printed.ends_with("it will need 2 M's. M lies bare in D1. But the plaque has only 1 M.")
 }
 
 test "watering where the narrator says breaks the silence at the next visit" with scenarios {
@@ -104,6 +113,69 @@ test "watering where the narrator says breaks the silence at the next visit" wit
   places = advice.cut_text("lies bare in ").1 else panic("it names no place")
   printed = transcript(["", "water {places[..2]}", "wait", "weather"], seed: 2)
   expect not printed.contains("no sound comes")
+}
+
+test "a silent reply says what's lacking today, and then what the next visit will need"
+    with scenarios {
+  expect last_page(["", "weather"], seed: 35) == """
+    You ask about the weather. The lichen strains, but no sound comes. It lacks
+    an R.
+    To answer this in 1962, it will need a W. W lies bare in D2, B3, F3 and E6.
+    """
+  expect last_page(["", "town"], seed: 7) == """
+    You ask about the town. The lichen strains, but no sound comes. It lacks a
+    G.
+    To answer this in 1962, it will need a G. G lies bare in B1, C4, D5 and F6.
+    """
+}
+
+test "a lichen that will have something to say is told how to say more" with scenarios {
+  expect last_page(["", "water D2", "wait", "weather"], seed: 35) == """
+    You ask about the weather. With enormous effort, the lichen speaks of the
+    sky.
+        "wet."
+    In 1972 it could say more if it gained an N. N lies bare in A1, C2, E2, D3,
+    B4, E4 and elsewhere.
+    """
+}
+
+test "advice about itself reckons on a watering, and on my age at the next visit" with scenarios {
+  expect last_page(["", "you"], seed: 7) == """
+    You ask how it is. The lichen strains, but no sound comes. It lacks an O.
+    To answer this in 1962, it will need an A. A lies bare in B1, E2, B3, C3,
+    D4, E4 and elsewhere.
+    """
+  expect last_page(["", "you"], seed: 5) == """
+    You ask how it is. The lichen strains, but no sound comes. It lacks a K.
+    In 1962 it could say more if it gained an A, an S and a T. A lies bare in
+    B1, E2, B3, C3, D4, E4 and elsewhere. S lies bare in A2, F2, B6, D6, A7 and
+    E7. T lies bare in B1, E1, A2, C3, B4, D4 and elsewhere.
+    """
+  expect last_page(["Tom", "you"], seed: 5) == """
+    You ask how it is. The lichen strains, but no sound comes. It lacks an H.
+    To answer this in 1962, it will need another O. It already covers every O.
+    """
+}
+
+test "there's advice for the last visit, and none at it" with scenarios {
+  expect last_page(["", "wait\n".repeat(8), "town"], seed: 5) == """
+    You ask about the town. As if it had been saving this up, the lichen speaks
+    of the mill, the townsfolk and the dead.
+        "babies dream where the furnace stood. they stay. not forgotten."
+    In 2042 it could say more if it gained another E and another L. E lies bare
+    in F1, D2, E4, F4, D5, E5 and elsewhere. L lies bare in E3 and F7.
+    """
+  expect last_page(["", "wait\n".repeat(9), "town"], seed: 5) == """
+    You ask about the town. As if it had been saving this up, the lichen speaks
+    of the mill, the townsfolk and the dead.
+        "the mill wears green. the young take root here now. the dead rest at
+        last."
+    """
+}
+
+test "there's no advice if the plaque has nothing that would help" with scenarios {
+  // It can't spell "raw" in 2012, but has all the letters for the rain of 2022.
+  expect last_page(["Rain", "wait\n".repeat(6), "weather"]).ends_with("It lacks\na W.")
 }
 
 test "the narrator names just the subjects that a short reply tells of" with scenarios {
@@ -201,22 +273,50 @@ fn check_reply(page: Str, topic: Topic, state: Game, spots: [Spot]) {
     expect speech.reply(answer, with_added(shown, lacking), shown).spoken() != ""
   }
 
-  advice = reader.between(prose, "It could say more if it gained ", ".")
-  if advice is some(list) {
-    grown = with_added(shown, reader.letters_listed(list, spots))
-    expect fullness_of(speech.reply(answer, grown, grown)) > fullness_of(reply)
-    expect not prose.contains("The plaque has no") and not prose.contains("already covers")
+  check_advice(page, topic, state, spots)
+}
+
+// The facts that the advice should go by, read from a game that has really moved on.
+fn facts_advised_on(take state: Game, topic: Topic) -> speech.Answer {
+  state.pass_decade()
+  answer = state.full_answer(topic)
+  if topic is :itself { [:watered, answer[2]] } else { answer }
+}
+
+fn check_advice(page: Str, topic: Topic, state: Game, spots: [Spot]) {
+  year = 1962 + 10 * state.visit
+  needs = reader.between(reader.prose(page), "To answer this in {year}, it will need ", ".")
+  wishes = reader.between(reader.prose(page), "In {year} it could say more if it gained ", ".")
+  wanted = (needs else wishes).map(list => reader.letters_listed(list, spots)) else Letters {}
+
+  // The page says where the advised letters lie, and no others.
+  for letter, count in wanted.counts {
+    name = "{letters.capital(letter)}"
+    expect reader.tells_whereabouts(page, name) == (count > 0)
+    if count > 0 {
+      reader.expect_whereabouts(page, name, spots)
+      reader.expect_enough_or_warning(page, name, count, spots)
+    }
   }
 
-  if state.is_last_visit() {
-    expect advice is none and not prose.contains("lies bare")
-  } else if (lacks else advice) is some(list) {
-    wanted = reader.letters_listed(list, spots)
-    for letter in wanted.list() {
-      name = "{letters.capital(letter)}"
-      reader.expect_whereabouts(page, name, spots)
-      reader.expect_enough_or_warning(page, name, wanted.counts[letter], spots)
-    }
+  if topic is :farewell or state.is_last_visit() {
+    expect not page.contains("To answer this") and not page.contains("could say more")
+    return
+  }
+
+  answer = facts_advised_on(state, topic)
+  shown = reader.under_lichen(spots)
+  carved = state.plaque.carved_letters()
+  unaided = speech.reply(answer, shown, carved)
+  aided = speech.reply(answer, with_added(shown, wanted), carved)
+  expect page.contains("\nTo answer this in {year}") == (unaided is :silence(_))
+  expect aided.spoken() != ""
+  if needs is not none { expect unaided == :silence(wanted) and wishes is none }
+  if wishes is not none {
+    expect page.contains("\nIn {year} it could say more")
+    expect fullness_of(aided) > fullness_of(unaided)
+    expect wanted.list()
+      .all(letter => with_added(shown, wanted).counts[letter] <= carved.counts[letter])
   }
 }
 

@@ -7,7 +7,7 @@ import ./history
 import ./letters { Letter, Letters }
 import ./picture
 import ./plaque { Plaque }
-import ./speech { Answer, Reply }
+import ./speech { Advice, Answer, Reply }
 
 const page_width = 76.0
 const places_named = 6
@@ -43,20 +43,18 @@ pub fn Page.show_reply(edit self, state: Game, topic: Topic) {
   reply = state.ask(topic)
   @say("{question(topic)} {manner(reply, answer, state.plaque.covered_letters())}")
   if reply is not :silence(_) { @say("\"{reply.spoken()}\"", indent: "    ") }
-
-  // Advice is no use once there's no more tending to do.
-  if topic is not :farewell and not state.is_last_visit() {
-    @show_advice(state.plaque, answer, reply)
+  if state.advice(topic) is some(advice) {
+    @say(advice_text(advice, state.plaque, history.year(state.visit + 1)))
   }
 }
 
-fn Page.show_advice(edit self, stone: Plaque, answer: Answer, reply: Reply) {
-  if reply is :silence(lacking) { return @say(whereabouts(stone, lacking)) }
+fn advice_text(advice: Advice, stone: Plaque, year: Int) -> Text {
+  (opening, wanted) = match advice {
+    :to_answer(needed) => ("To answer this in {year}, it will need", needed)
+    :to_say_more(wished) => ("In {year} it could say more if it gained", wished)
+  }
 
-  clauses: List<Text> = if reply is :words(told) { told } else { List.filled(answer.size, "") }
-  covered = stone.covered_letters()
-  wanted = speech.wish(answer, clauses, covered, stone.carved_letters()) else return
-  @say("It could say more if it gained {listed(wanted, covered)}. {whereabouts(stone, wanted)}")
+  "{opening} {listed(wanted, stone.covered_letters())}. {whereabouts(stone, wanted)}"
 }
 
 fn whereabouts(stone: Plaque, wanted: Letters) -> Text {

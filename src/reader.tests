@@ -75,6 +75,13 @@ pub fn letters_listed(list: Str, spots: [Spot]) -> Letters {
   Letters.in_text(spelled)
 }
 
+pub fn tells_whereabouts(page: Str, name: Str) -> Bool {
+  text = prose(page)
+  text.contains("{name} lies bare")
+    or text.contains("has no {name}.")
+    or text.contains("covers every {name}.")
+}
+
 // Checks what the page says of where a letter lies against the picture.
 pub fn expect_whereabouts(page: Str, name: Str, spots: [Spot]) {
   carved = spots.filter(spot => spot.plain() == name)

@@ -12,6 +12,10 @@ pub type Reply =
   | grunt(sound: Text)
   | silence(lacking: Letters)
 
+pub type Advice =
+  | to_answer(Letters)  // It would be silent without these.
+  | to_say_more(Letters)
+
 pub fn Reply.spoken(self) -> Text {
   claim result.is_empty() == match self {
     :words(clauses) => search.total_fullness(clauses) == 0
@@ -176,9 +180,20 @@ pub fn reply(answer: Answer, covered: Letters, carved: Letters) -> Reply {
   :silence(lacking)
 }
 
+// Returns none if the lichen wouldn't be silent, and the plaque has no letters that would help.
+pub fn advice(answer: Answer, covered: Letters, carved: Letters) -> Advice? {
+  clauses: List<Text> = match reply(answer, covered, carved) {
+    :silence(lacking) => return :to_answer(lacking)
+    :grunt(_) => List.filled(answer.size, "")
+    :words(told) => told
+  }
+
+  :to_say_more(try wish(answer, clauses, covered, carved))
+}
+
 // The fewest letters that would let one clause grow fuller while the others stay as they are.
 // Returns none if the plaque has no such letters.
-pub fn wish(answer: Answer, clauses: [Text], covered: Letters, carved: Letters) -> Letters? {
+fn wish(answer: Answer, clauses: [Text], covered: Letters, carved: Letters) -> Letters? {
   var fuller = List<Text>()
   for at, fact in answer {
     for wording in phrasebook.wordings(fact) {
