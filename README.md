@@ -39,6 +39,12 @@ Of every reply that the game works out:
 - No choice of wordings that the covered letters can spell tells more facts, or as many with more letters. It grunts only when it can spell no wording, and then gives the longest grunt that it can.
 - It's silent only when it can spell neither. The letters that it then lacks are exactly those missing from one wording or grunt, and a lichen that covered them too would not be silent on the same full answer.
 
+Of the advice that the game works out:
+
+- It goes by the next visit's full answer, less the lichen's size. The last visit and the goodbye have none.
+- It names letters that the lichen will need just when those covered now could spell nothing for that answer. They're exactly the ones missing from one wording or grunt.
+- If at the next visit the lichen covers the letters that it had and any that it was said to need, it isn't silent on that question. For a question about itself, that's so if the last chore that it remembers is a watering. It remembers only that visit's and the one before's.
+
 Of tending and waiting:
 
 - Nothing you type changes the inscription once it's carved. The lichen loses a cell only to a line that's read as scrubbing that patch, and a line that's read as neither a chore nor a wait changes nothing.
@@ -51,5 +57,5 @@ Of tending and waiting:
 - **The printed page.** The proofs stop at the reply and the plaque as values, and only count the letters of the spoken text. Generated games are played through main and read back. The picture, "Its letters", the quoted reply, the lacking letters, the advice and where letters lie have to agree with each other and with those values. Pictures with wide glyphs are read back by themselves, at the widths that Unicode gives, which a terminal may not follow.
 - **Reading commands,** which includes finding a patch by its name and doing the chore or the wait that was typed.
 - **What's in the phrasebook, and what the English means.** Each fact has at least twelve wordings. Each wording has to use a telltale of its fact, or deny a rival's, and use none that's at odds with it. A wording that added something false in words that the list doesn't know would still pass. The scenes are checked against their facts in the same way, so far as they show them.
-- **Which letters are called lacking:** that they're the fewest, and that they're on the plaque if they can be.
+- **Which letters are called lacking or needed:** that they're the fewest, and that they're on the plaque if they can be.
 - The advice on how to say more, what the lichen believes of its care, its size and your age, carving the inscription, and how the lichen creeps.

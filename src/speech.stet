@@ -125,6 +125,13 @@ pub spec fn is_rightly_silent(lacking: Letters, answer: Answer, covered: Letters
     and any text in suitable(answer) { lacking == covered.lacking_for(text) }
 }
 
+pub spec fn can_speak(answer: Answer, covered: Letters) -> Bool {
+  any sound in phrasebook.grunts(answer[0].feeling) { can_spell(covered, sound.bytes) }
+    or any fact in answer {
+      any text in phrasebook.wordings(fact) { can_spell(covered, text.bytes) }
+    }
+}
+
 // The player always gets something: the lichen makes a sound, or there's a letter that it lacks.
 pub spec fn is_never_blank(reply: Reply) -> Bool {
   if reply is :silence(lacking) {
@@ -139,9 +146,7 @@ pub proof fn speaks_if_it_can(reply: Reply, answer: Answer, covered: Letters) {
   require is_fullest(reply, answer, covered)
   require if reply is :silence(lacking) { is_rightly_silent(lacking, answer, covered) }
 
-  claim every text in suitable(answer) {
-    if can_spell(covered, text.bytes) { reply is not :silence(_) }
-  }
+  claim if can_speak(answer, covered) { reply is not :silence(_) }
 
   prove every at, fact in answer {
     every text in phrasebook.wordings(fact) {
@@ -154,6 +159,44 @@ pub proof fn speaks_if_it_can(reply: Reply, answer: Answer, covered: Letters) {
   }
 }
 
+// Words that can be spelled together can be spelled one at a time.
+proof fn words_show_it_can_speak(clauses: [Text], answer: Answer, covered: Letters) {
+  require is_shortening(clauses, answer), search.can_spell_all(covered, clauses)
+
+  claim if search.total_fullness(clauses) > 0 { can_speak(answer, covered) }
+
+  prove every clause in clauses { can_spell(covered, clause.bytes) }
+  prove if search.total_fullness(clauses) > 0 {
+    any clause in clauses { clause != "" }
+  }
+}
+
+pub spec fn has_gained(grown: Letters, covered: Letters, gained: Letters) -> Bool {
+  every letter in 0..26 {
+    grown.counts[letter] >= covered.counts[letter] + gained.counts[letter]
+  }
+}
+
+pub proof fn speaks_with_what_it_lacked(
+  lacking: Letters,
+  answer: Answer,
+  covered: Letters,
+  grown: Letters,
+) {
+  claim if is_rightly_silent(lacking, answer, covered) and has_gained(grown, covered, lacking) {
+    can_speak(answer, grown)
+  }
+}
+
+// More letters and more facts can't silence it, so long as its mood is the same.
+pub proof fn still_speaks(answer: Answer, covered: Letters, longer: Answer, grown: Letters) {
+  require answer[0] == longer[0], every fact in answer { longer.has(fact) }
+
+  claim if can_speak(answer, covered) and has_gained(grown, covered, Letters {}) {
+    can_speak(longer, grown)
+  }
+}
+
 // `carved` is all the letters on the plaque. It only helps to choose what to call lacking.
 pub fn reply(answer: Answer, covered: Letters, carved: Letters) -> Reply {
   claim can_spell(covered, result.spoken().bytes)
@@ -161,10 +204,12 @@ pub fn reply(answer: Answer, covered: Letters, carved: Letters) -> Reply {
   claim is_fullest(result, answer, covered)
   claim if result is :grunt(sound) { is_longest_grunt(sound, answer, covered) }
   claim if result is :silence(lacking) { is_rightly_silent(lacking, answer, covered) }
+  claim (result is :silence(_)) == not can_speak(answer, covered)
   claim is_never_blank(result)
 
   choices = answer.map(fact => ways_to_tell(fact))
   best = search.fullest(choices, covered) else panic("saying nothing takes no letters")
+  proof words_show_it_can_speak(best.picks, answer, covered)
   if best.fullness > 0 { return :words(best.picks) }
 
   for sound in grunts_for(answer) {
@@ -182,6 +227,9 @@ pub fn reply(answer: Answer, covered: Letters, carved: Letters) -> Reply {
 
 // Returns none if the lichen wouldn't be silent, and the plaque has no letters that would help.
 pub fn advice(answer: Answer, covered: Letters, carved: Letters) -> Advice? {
+  claim (result is some(:to_answer(_))) == not can_speak(answer, covered)
+  claim if result is some(:to_answer(needed)) { is_rightly_silent(needed, answer, covered) }
+
   clauses: List<Text> = match reply(answer, covered, carved) {
     :silence(lacking) => return :to_answer(lacking)
     :grunt(_) => List.filled(answer.size, "")
