@@ -81,6 +81,18 @@ test "a line that it can't act on gets a hint" with scenarios {
   expect transcript(["", "help"]).ends_with("daylight for 3 chores, and talk is free.")
 }
 
+const question_hint = "To do that, say it without the question mark."
+
+test "asking about a chore, a wait or a goodbye doesn't do it" with scenarios {
+  asked = ["Wait?", "scrub B2?", "Water B2? Yes.", "goodbye?"].join("\n")
+  printed = transcript(["", asked, "find Q?", "water B2", "wait"], seed: 7)
+  expect printed.contains(
+    "look, help, quit {"{question_hint} ".repeat(4)}Q lies bare in B7. "
+      + "You water B2. The lichen will make for the damp. (2 chores left) ~ 1962."
+  )
+  expect printed.ends_with("Its letters: e f h k o p r×3 t u")
+}
+
 test "the tenth visit is the last" with scenarios {
   printed = transcript(["", "wait\n".repeat(10), "weather"])
   expect printed.contains("~ 2042. You are 98. ~")
