@@ -45,6 +45,9 @@ pub fn respond(edit state: Game, line: Str, edit page: Page) -> Outcome {
   claim if command.parse(line) is not :wait { state.visit == old state.visit }
   claim if command.parse(line) is not :wait | :tend(_, _) { identical(state, old state) }
 
+  // A question never changes the game or ends it, however it's read.
+  claim if line.has('?') { identical(state, old state) and result is :goes_on }
+
   match command.parse(line) {
     :ask(topic) => page.show_reply(state, topic)
     :tend(chore, names) => tend(edit state, chore, names, edit page)
