@@ -2,7 +2,6 @@
 
 ## Open questions about the spec
 - Should rule 7 hold for a watering that the lichen has forgotten? Here only a watering in the visit of the advice, or in the next, counts. If I water in 1952, ask how it is in 1962 and do no more chores, then by 1972 it's untended, and the letters that were advised may leave it silent. Covering that would change either the advice or what the lichen says.
-- Should a chore or a wait that ends in "?" be carried out? Here punctuation is ignored, so "Wait?" passes ten years and "scrub B2?" scrubs, and neither can be undone. They could get a hint instead.
 
 ## Rules that must always hold
 1. No reply uses a letter more often than the lichen covers it.
@@ -12,6 +11,7 @@
 5. The lichen loses only the letters that I scrub, and the inscription never changes.
 6. It grows first where I water, and stays off what I scrubbed until my next visit.
 7. If at the next visit the lichen covers the letters that it had and those I was told it would need, it isn't silent on that question. For a question about itself, this holds when the last chore that it felt was a watering.
+8. A line with a question mark never changes the game or ends it.
 
 ## Other rules
 - A game lasts one life: ten visits, from 1952 to 2042. Nothing is saved between runs.
@@ -31,5 +31,6 @@
 - The lichen tells of the last chore that it felt, in this visit or the one before, and is otherwise untended. It feels any watering, but not the scrubbing of bare stone.
 - A chore that would change nothing is refused and costs no daylight. One mistyped patch cancels its whole line.
 - A line that begins with water, scrub, find, look or help is that command, even if a question follows. Patches are named one by one, so "scrub A1-C1" leaves B1 alone.
+- A line that has a `?` anywhere, and would otherwise water, scrub, wait or quit, only gets a hint, even at the last visit or if it names no real patch. Only that character counts, and not ¿ or ？. The inscription is carved whether or not it has one.
 - The last visit has no chores and no advice. Waiting then ends the game, as quitting does at any time, with the lichen's goodbye. The end of input ends it without one.
 - A question's topic is found by cue words, which include the name of each subject that the narrator says it speaks of. One that touches several topics is about the weather first, then the town, then the lichen, so any other question with "you" in it is about the lichen.

@@ -25,7 +25,9 @@ Type an inscription on one line, or press Enter for the usual one. Then:
 | `wait` | come back in ten years |
 | `look`, `help`, `quit` | see the plaque, read the rules, say goodbye |
 
-Each visit has daylight to water or scrub three patches. New letters only arrive with the next visit, so after a reply the narrator names those that the lichen will need to answer the same question then, or that would let it say more. Advice on a question about the lichen itself reckons on your watering it.
+Each visit has daylight to water or scrub three patches. A chore, a wait or a goodbye with a question mark in it isn't carried out.
+
+New letters only arrive with the next visit, so after a reply the narrator names those that the lichen will need to answer the same question then, or that would let it say more. Advice on a question about the lichen itself reckons on your watering it.
 
 ## What's proved
 
@@ -48,6 +50,7 @@ Of the advice that the game works out:
 Of tending and waiting:
 
 - Nothing you type changes the inscription once it's carved. The lichen loses a cell only to a line that's read as scrubbing that patch, and a line that's read as neither a chore nor a wait changes nothing.
+- After the inscription, a line with a `?` in it never changes the game or ends it.
 - Watering wets a patch's open stone, and scrubbing clears and fences it. Each takes one chore and touches no other patch. A chore is refused just when the daylight is gone, it's the last visit, or it would change nothing.
 - In a decade the lichen gains that decade's growth, plus two cells for each watering and one for each cell scrubbed off, as far as there's open stone. That's at least six cells if there's room.
 - Whatever chores you do in a visit, at the next one the patches that you last scrubbed are bare. It covers all that you last watered, or else it took no other stone. After one or two waterings, it always covers them.

@@ -11,12 +11,19 @@ pub type Command =
   | wait
   | help
   | quit
+  | question_about_acting  // such as "Wait?" or "scrub B2?"
   | blank
   | unknown
 
 pub fn parse(line: Str) -> Command {
   if line.trim() == "?" { return :help }
 
+  command = read_words(line)
+  if line.has('?') and command is :tend(_, _) | :wait | :quit { return :question_about_acting }
+  command
+}
+
+fn read_words(line: Str) -> Command {
   lowered = unicode.lower(line)
   words = unicode
     .split_where(lowered, char => not (unicode.is_letter(char) or char.is_digit()))

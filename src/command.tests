@@ -39,6 +39,18 @@ test "a question doesn't pass ten years or end the game by accident" {
   expect parse("Goodbye!") == :quit
 }
 
+test "a question mark anywhere holds back a chore, a wait or a goodbye" {
+  line = each("water B2", "scrub a1 and z9", "scrub", "next", "wait ten years", "quit", "bye")
+  for asked in ["{line}?", "?{line}", "{line.replace(" ", " ? ")} ?!"] {
+    expect (asked, parse(asked)) == (asked, :question_about_acting)
+  }
+}
+
+test "a question mark makes no difference to any other line" {
+  line = each("find S", "find", "look", "letters", "help", "weather", "wait for rain", "sing")
+  expect parse("{line}?") == parse(line)
+}
+
 expect parse(" ") == :blank
 expect parse("?") == :help
 expect parse("look at the plaque") == :look

@@ -55,6 +55,7 @@ pub fn respond(edit state: Game, line: Str, edit page: Page) -> Outcome {
     :find(none) => page.say("Name one letter, as in \"find S\".")
     :look => page.show_plaque(state)
     :help => show_help(edit page)
+    :question_about_acting => page.say("To do that, say it without the question mark.")
     :blank => {}
     :unknown =>
       page.say("The lichen knows only the weather, the town and itself. (Or try \"help\".)")

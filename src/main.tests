@@ -93,6 +93,15 @@ test "asking about a chore, a wait or a goodbye doesn't do it" with scenarios {
   expect printed.ends_with("Its letters: e f h k o p r×3 t u")
 }
 
+test "such a question gets only the hint, at any visit and for any patch" with scenarios {
+  waits = "wait\n".repeat(each(0, 9))
+  expect last_page(["", waits, each("wait?", "water z9?", "scrub B2?", "quit?")]) == question_hint
+}
+
+test "an inscription can be a question" with scenarios {
+  expect transcript(["Wait?"]).contains("~ 1952.")
+}
+
 test "the tenth visit is the last" with scenarios {
   printed = transcript(["", "wait\n".repeat(10), "weather"])
   expect printed.contains("~ 2042. You are 98. ~")
