@@ -36,6 +36,16 @@ test "an inscription with no letters is asked for again" with scenarios {
   expect transcript(["1911", "Rest"]).contains("from A to Z. What does it say? ~ 1952.")
 }
 
+test "a letter with a stroke counts as its plain one, and keeps its stroke" with scenarios {
+  expect last_page(["Øl Łódź", "find O"]) == "O lies bare in C1."
+
+  printed = transcript(["Łø Đħ", "find O", "find L", "find D", "find H"])
+  expect printed.contains("│ Ł Ø Đ ħ▒▒▒▒▒▒▒▒▒ │") and printed.contains("Its letters: h Ask")
+  expect printed.ends_with(
+    "O lies bare in C1. L lies bare in C1. D lies bare in D1. It already covers every H."
+  )
+}
+
 test "a lichen with few letters grunts, or the narrator says what it lacks" with scenarios {
   printed = transcript(["m".repeat(30), "weather", "wait", "wait", "wait", "weather"])
   expect printed.contains("no sound comes. It lacks a D and an I.")
