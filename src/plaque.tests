@@ -17,7 +17,32 @@ test "an accented letter counts as the plain one, and other marks count as nothi
   expect carved("Zoë Bre\u{301}l, 1931 安").carved_letters() == Letters.in_text("zoebrel")
 }
 
-expect carved("aØŁÆ").carved_letters() == Letters.in_text("a")
+// Each plain letter, with the ways to type it that a reader would take for that letter.
+const families: List<(Text, Text)> = [
+  ("a", "aáàâäãåąǎạ"),
+  ("d", "dďḍđ"),
+  ("e", "eéèêëęěệ"),
+  ("h", "hĥḥħℎℏ"),
+  ("l", "lĺľļḷł"),
+  ("o", "oóòôöõőơøǿ"),
+  ("z", "zźżž"),
+]
+
+test "a letter counts as its plain one in either case, whatever marks it has" {
+  (plain, family) = families[each(0..families.size)]
+  extra_accent = each("", "\u{301}", "\u{323}\u{304}")
+  for char in family.chars {
+    for typed in ["{char}{extra_accent}", unicode.upper("{char}{extra_accent}")] {
+      stone = Plaque.carve(typed)
+      expect (typed, stone?.carved_letters()) == (typed, Letters.in_text(plain))
+      expect rows(carved(typed))[0].trim() == unicode.upper(unicode.nfkc(typed))
+    }
+  }
+}
+
+test "letters of their own, and other scripts, give no letter" {
+  expect Plaque.carve(each("Ææ", "Ǽǽ", "Þþ", "Ðð", "Œœ", "Оо", "Ηη", "∅")) is none
+}
 
 test "a fraction, a power or an accent used as an apostrophe is carved as it was typed" {
   expect rows(carved("O´Brien, aged 8½, 10²"))[0].trim() == "O´BRIEN, AGED 8½, 10²"
