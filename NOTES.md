@@ -2,6 +2,7 @@
 
 ## Open questions about the spec
 - Should rule 7 hold for a watering that the lichen has forgotten? Here only a watering in the visit of the advice, or in the next, counts. If I water in 1952, ask how it is in 1962 and do no more chores, then by 1972 it's untended, and the letters that were advised may leave it silent. Covering that would change either the advice or what the lichen says.
+- Should rarer letters with a stroke, such as Ŧ, Ǥ and Ƶ, count as plain ones too? Here only Ø, Ł, Đ and Ħ do.
 
 ## Rules that must always hold
 1. No reply uses a letter more often than the lichen covers it.
@@ -17,7 +18,7 @@
 - A game lasts one life: ten visits, from 1952 to 2042. Nothing is saved between runs.
 - A full answer tells three facts. The reply that tells more of them is fuller, and between two that tell as many, the one with more letters.
 - An inscription is carved in capitals, 30 cells to a row, and can be any length. It needs a letter from A to Z, or it's asked for again.
-- An accented letter counts as its plain one. A styled letter, or a sign that stands for letters, such as ﬆ, Ⅳ or ™, is carved as those letters. Digits, fractions, punctuation, other scripts and letters of their own such as Ø, Ł and Æ are carved as they were typed but give no letter, and control characters are dropped.
+- An accented letter counts as its plain one. So do Ø, Ł, Đ and Ħ, in either case, which keep their strokes in the picture and draw the lichen as any letter does. A styled letter, or a sign that stands for letters, such as ﬆ, Ⅳ or ™, is carved as those letters. Digits, fractions, punctuation, other scripts and letters of their own such as Æ, Þ and Ð (eth) are carved as they were typed but give no letter, and control characters are dropped.
 - A cell is two columns wide in the picture. If a glyph fills it, its lichen, water or scrubbing is drawn on a line beneath, and a glyph that's wider carries on in the next cell.
 - Spaces and punctuation in a reply cost nothing.
 - The lichen grunts only when it can spell no words, and then gives the longest grunt that it can.

@@ -76,12 +76,24 @@ fn glyphs_in(word: Str) -> List<Text> {
 // Anything else stays as it is, since its plain form may mean something else: 10² would be 102.
 fn as_carved(char: Char) -> Text {
   plain = unicode.nfkc("{char}")
-  has_letter = unicode.nfd(unicode.upper(plain)).bytes.any(byte => byte.is_letter())
+  has_letter = unicode.nfd(unicode.upper(plain)).chars.any(part => plain_letter(part) is not none)
   if has_letter { plain } else { "{char}" }
 }
 
 fn carved_cell(glyph: Str) -> Cell {
-  Cell { glyph, letter: letters.letter_of(unicode.nfd(glyph)[0]) }
+  base = unicode.nfd(glyph).chars.first() else panic("a glyph isn't empty")
+  Cell { glyph, letter: plain_letter(base) }
+}
+
+// Takes a capital whose accents have been split off. Unicode doesn't split off a stroke.
+fn plain_letter(capital: Char) -> Letter? {
+  letters.letter_of(match capital {
+    'Ø' => 'O'
+    'Ł' => 'L'
+    'Đ' => 'D'
+    'Ħ' => 'H'
+    else => try u8.of(Int(capital))
+  })
 }
 
 // A word that's longer than a row carries on in the next.
