@@ -112,6 +112,15 @@ test "an inscription can be a question" with scenarios {
   expect transcript(["Wait?"]).contains("~ 1952.")
 }
 
+test "asking whether it will be cloudy is asking about the weather" with scenarios {
+  expect last_page(["", "Do you think it will be cloudy?"], seed: 7) == """
+    You ask about the weather. The lichen strains, but no sound comes. It lacks
+    a G.
+    To answer this in 1962, it will need a G. G lies bare in B1, C4, D5 and F6.
+    """
+  expect last_page(["", "How are you?"], seed: 7).starts_with("You ask how it is.")
+}
+
 test "the tenth visit is the last" with scenarios {
   printed = transcript(["", "wait\n".repeat(10), "weather"])
   expect printed.contains("~ 2042. You are 98. ~")
