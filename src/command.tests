@@ -21,6 +21,29 @@ test "each subject that the narrator names can be asked about by that name" {
   }
 }
 
+test "each kind of weather can be asked about by its noun or its adjective, whoever is asked" {
+  (nouns, adjective) = each(
+    ("sun", "sunny"),
+    ("cloud clouds", "cloudy"),
+    ("rain", "rainy"),
+    ("snow", "snowy"),
+    ("fog", "foggy"),
+    ("mist", "misty"),
+    ("wind", "windy"),
+    ("storm", "stormy"),
+    ("frost", "frosty"),
+  )
+  (before, after) =
+    each(("", ""), ("Do you expect ", "?"), ("Lichen, will the town be ", " today?"))
+  for word in "{nouns} {adjective}".words() {
+    expect (word, parse("{before}{word}{after}")) == (word, :ask(:weather))
+  }
+}
+
+test "a question with 'you' and no other cue is about the lichen" {
+  expect parse("Do you think it will hail?") == :ask(:itself)
+}
+
 test "a chore takes any number of patches" {
   expect parse("Water B2, and c3") == :tend(:water, ["b2", "c3"])
   expect parse("scrub patch a1") == :tend(:scrub, ["a1"])
