@@ -34,4 +34,4 @@
 - A line that begins with water, scrub, find, look or help is that command, even if a question follows. Patches are named one by one, so "scrub A1-C1" leaves B1 alone.
 - A line that has a `?` anywhere, and would otherwise water, scrub, wait or quit, only gets a hint, even at the last visit or if it names no real patch. Only that character counts, and not ¿ or ？. The inscription is carved whether or not it has one.
 - The last visit has no chores and no advice. Waiting then ends the game, as quitting does at any time, with the lichen's goodbye. The end of input ends it without one.
-- A question's topic is found by cue words, which include the name of each subject that the narrator says it speaks of. One that touches several topics is about the weather first, then the town, then the lichen, so any other question with "you" in it is about the lichen.
+- A question's topic is found by cue words, which include the name of each subject that the narrator says it speaks of. One that touches several topics is about the weather first, then the town, then the lichen.

@@ -25,6 +25,8 @@ Type an inscription on one line, or press Enter for the usual one. Then:
 | `wait` | come back in ten years |
 | `look`, `help`, `quit` | see the plaque, read the rules, say goodbye |
 
+A question's topic is found by cue words, such as "cloudy" or "mill". One with "you" and no other cue is taken to be about the lichen, even "Do you think it will hail?"
+
 Each visit has daylight to water or scrub three patches. A chore, a wait or a goodbye with a question mark in it isn't carried out.
 
 New letters only arrive with the next visit, so after a reply the narrator names those that the lichen will need to answer the same question then, or that would let it say more. Advice on a question about the lichen itself reckons on your watering it.

@@ -51,6 +51,7 @@ fn patch_names(words: [Str]) -> List<Text> {
 const cues: List<(Topic, Text)> = [
   (:weather, "weather air sky rain raining sun sunny snow snowing fog foggy mist wind windy"),
   (:weather, "temperature cold warm hot smoke smog soot"),
+  (:weather, "cloud clouds cloudy rainy snowy misty storm stormy frost frosty"),
   (:town, "town mill factory works chimneys people workers men women children folk street lane"),
   (:town, "townsfolk news dead died memorial plaque names"),
   (:itself, "you your yourself itself self lichen hello hi keeping size"),
