@@ -137,10 +137,6 @@ pub proof fn lacking_letters_are_enough(silent: Game, grown: Game, topic: Topic)
       grown.plaque.covered_letters(),
     )
   }
-
-  if grown.ask(topic) returns reply {
-    speech.speaks_if_it_can(reply, grown.full_answer(topic), grown.plaque.covered_letters())
-  }
 }
 
 // As much of the next visit's full answer as can be known today, or none if the question won't come

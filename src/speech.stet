@@ -166,9 +166,6 @@ proof fn words_show_it_can_speak(clauses: [Text], answer: Answer, covered: Lette
   claim if search.total_fullness(clauses) > 0 { can_speak(answer, covered) }
 
   prove every clause in clauses { can_spell(covered, clause.bytes) }
-  prove if search.total_fullness(clauses) > 0 {
-    any clause in clauses { clause != "" }
-  }
 }
 
 pub spec fn has_gained(grown: Letters, covered: Letters, gained: Letters) -> Bool {
