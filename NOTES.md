@@ -1,7 +1,7 @@
 # Notes
 
 ## Open questions about the spec
-- Should rule 7 hold for a watering that the lichen has forgotten? Here only a watering in the visit of the advice, or in the next, counts. If I water in 1952, ask how it is in 1962 and do no more chores, then by 1972 it's untended, and the letters that were advised may leave it silent. Covering that would change either the advice or what the lichen says.
+- Should rule 7 hold for a watering that the lichen has forgotten? Here only a watering in the visit of the advice, or in the next, counts. If I water in 1952, ask how it is in 1962 and do no more chores, then by 1972 it's untended, and the letters that were advised may leave it silent, as with `--seed 28`, the usual inscription and `water A1`. Covering that would change either the advice or what the lichen says.
 - Should rarer letters with a stroke, such as Ŧ, Ǥ and Ƶ, count as plain ones too? Here only Ø, Ł, Đ and Ħ do.
 
 ## Rules that must always hold

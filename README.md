@@ -29,7 +29,7 @@ A question's topic is found by cue words, such as "cloudy" or "mill". One with "
 
 Each visit has daylight to water or scrub three patches. A chore, a wait or a goodbye with a question mark in it isn't carried out.
 
-New letters only arrive with the next visit, so after a reply the narrator names those that the lichen will need to answer the same question then, or that would let it say more. Advice on a question about the lichen itself reckons on your watering it.
+New letters only arrive with the next visit, so after a reply the narrator names those that the lichen will need to answer the same question then, or that would let it say more. Advice on a question about the lichen itself reckons on your watering it in that visit.
 
 ## What's proved
 
@@ -47,7 +47,7 @@ Of the advice that the game works out:
 
 - It goes by the next visit's full answer, less the lichen's size. The last visit and the goodbye have none.
 - It names letters that the lichen will need just when those covered now could spell nothing for that answer. They're exactly the ones missing from one wording or grunt.
-- If at the next visit the lichen covers the letters that it had and any that it was said to need, it isn't silent on that question. For a question about itself, that's so if the last chore that it remembers is a watering. It remembers only that visit's and the one before's.
+- If at the next visit the lichen covers the letters that it had and any that it was said to need, it isn't silent on that question. For a question about itself, that's so if it then believes that it was last watered, and not scrubbed or untended.
 
 Of tending and waiting:
 
