@@ -89,7 +89,8 @@ test "the letters that it wishes for make its reply fuller" (
   for letter in owned { covered.counts[letter] += 1 }
   before = clauses_from(answer, covered)
   wanted = wish(answer, before, covered, Letters { counts: [999; 26] }) else {
-    expect before == clauses_from(answer, Letters { counts: [999; 26] })
+    fullest = clauses_from(answer, Letters { counts: [999; 26] })
+    expect before.map(text => search.fullness(text)) == fullest.map(text => search.fullness(text))
     return
   }
 
@@ -103,6 +104,13 @@ test "it wishes only for letters that the plaque has" {
   expect wish(smog, ["", "fog", ""], covered, covered) is none
   expect wish(smog, ["", "fog", ""], covered, Letters.in_text("fog cold"))
     == Letters.in_text("cold")
+}
+
+test "it doesn't wish for a wording that's only as full as the one it has" {
+  wording = "the rain trickles down all my letters and i drink"
+  covered = Letters.in_text(wording)
+  expect clauses_from([:rain], covered) == [wording]
+  expect advice([:rain], covered, Letters { counts: [999; 26] }) is none
 }
 
 test "a lichen that can give its full answer wishes for nothing" (answer: Answer) {
