@@ -26,7 +26,7 @@ pub type Game {
   extra_growth: Size = 0,
   // The last chore that the lichen felt, in this visit and in the one before. It doesn't feel the
   // scrubbing of bare stone.
-  care_today: Chore? = none,
+  pub readonly care_today: Chore? = none,
   care_last_visit: Chore? = none,
   rng: random.Rng,
 }
@@ -65,11 +65,16 @@ pub fn Game.full_answer(self, topic: Topic) -> Answer {
     and result[0].subject != result[2].subject
     and result[1].subject != result[2].subject
 
-  you = visitor_fact(history.age(@visit))
+  answer_at(@visit, topic, @care_today else @care_last_visit, @plaque.lichen_size())
+}
+
+// The full answer of a lichen that remembers that care, and covers that many cells.
+pub fn answer_at(visit: VisitNumber, topic: Topic, care: Chore?, size: Size) -> Answer {
+  you = visitor_fact(history.age(visit))
   match topic {
-    :weather => history.visits[@visit].weather
-    :town => history.visits[@visit].town
-    :itself => [care_fact(@care_today else @care_last_visit), size_fact(@plaque.lichen_size()), you]
+    :weather => history.visits[visit].weather
+    :town => history.visits[visit].town
+    :itself => [care_fact(care), size_fact(size), you]
     :farewell => [:goodbye, you, :will_remember]
   }
 }
@@ -280,7 +285,7 @@ pub fn Game.tend(edit self, chore: Chore, patch: Patch) {
 }
 
 // How many cells the lichen will gain by the next visit, if there's room.
-pub spec fn Game.coming_growth(self) -> Int {
+pub fn Game.coming_growth(self) -> Int {
   if @is_last_visit() { 0 } else { history.visits[@visit + 1].vigor + @extra_growth }
 }
 

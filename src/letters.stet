@@ -37,6 +37,12 @@ pub fn Letters.in_text(text: Str) -> Letters {
 
 pub fn Letters.total(self) -> Int { @counts.sum() }
 
+pub fn Letters.plus(self, more: Letters) -> Letters {
+  var both = self
+  for letter in 0..26 { both.counts[letter] += more.counts[letter] }
+  both
+}
+
 // Returns what is left after spelling the text, or none if the letters run out. Spaces and
 // punctuation are free.
 pub fn Letters.after_spelling(self, text: Str) -> Letters? {

@@ -139,20 +139,24 @@ pub spec fn times_covered(cells: [Cell], letter: Int) -> Int {
 pub fn Plaque.covered_letters(self) -> Letters {
   claim every letter in 0..26 { result.counts[letter] == times_covered(@cells, letter) }
 
+  letters_on(@cells, :covered)
+}
+
+pub fn letters_on(cells: [Cell], surface: Surface) -> Letters {
   var found = Letters {}
-  for cell in @cells {
-    if cell.surface is :covered and cell.letter is some(letter) { found.counts[letter] += 1 }
+  for cell in cells {
+    if cell.surface == surface and cell.letter is some(letter) { found.counts[letter] += 1 }
   }
 
   found
 }
 
-pub spec fn cells_that_are(cells: [Cell], surface: Surface) -> Int {
+pub fn cells_that_are(cells: [Cell], surface: Surface) -> Int {
   cells.count(cell => cell.surface == surface)
 }
 
 // The cells that the lichen may grow on.
-pub spec fn open_cells(cells: [Cell]) -> Int {
+pub fn open_cells(cells: [Cell]) -> Int {
   cells_that_are(cells, :bare) + cells_that_are(cells, :damp)
 }
 

@@ -4,6 +4,8 @@ import ./letters { Letters, can_spell, occurrences }
 import ./phrasebook
 import ./search
 
+pub const grunt_fullness = 1
+
 // All that the lichen would tell if it had the letters. The first fact sets the mood.
 pub type Answer = List<Fact> where 1 <= it.size <= 3
 
@@ -36,6 +38,15 @@ pub fn Reply.spoken(self) -> Text {
     :words(clauses) => sentences(clauses)
     :grunt(sound) => sentences([sound])
     :silence(_) => ""
+  }
+}
+
+// Any words beat a grunt, all grunts are equal, and a grunt beats silence.
+pub fn Reply.fullness(self) -> Int {
+  match self {
+    :words(clauses) => clauses.sum(clause => search.fullness(clause))
+    :grunt(_) => grunt_fullness
+    :silence(_) => 0
   }
 }
 

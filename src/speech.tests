@@ -117,3 +117,9 @@ test "a lichen that can give its full answer wishes for nothing" (answer: Answer
   plenty = Letters { counts: [999; 26] }
   expect wish(answer, clauses_from(answer, plenty), plenty, plenty) is none
 }
+
+test "any words beat a grunt, all grunts are equal, and a grunt beats silence" {
+  expect Reply.words(["", "wet"]).fullness() > Reply.grunt("urgh").fullness()
+  expect Reply.grunt("urgh").fullness() == Reply.grunt("ow").fullness()
+  expect Reply.grunt("ow").fullness() > Reply.silence(Letters.in_text("w")).fullness()
+}

@@ -1,0 +1,51 @@
+// What the lichen is sure to manage at the next visit, however the rest of its growth falls.
+import ./game { Chore, Game, Topic }
+import ./history { VisitNumber }
+import ./letters { Letters }
+import ./plaque { cells_that_are, letters_on, open_cells }
+import ./speech { Answer, Reply }
+
+// All that a forecast needs to know of today's game.
+pub data Outlook {
+  next_visit: VisitNumber,
+  care: Chore?,  // Only today's, since it will have forgotten any earlier care by then.
+  covered_letters: Letters,
+  damp_letters: Letters,
+  covered_cells: Size,
+  damp_cells: Size,
+  open_cells: Size,
+  growth: Size,
+}
+
+pub fn Outlook.of(state: Game) -> Outlook {
+  require not state.is_last_visit()
+
+  cells = state.plaque.cells
+  Outlook {
+    next_visit: state.visit + 1,
+    care: state.care_today,
+    covered_letters: letters_on(cells, :covered),
+    damp_letters: letters_on(cells, :damp),
+    covered_cells: cells_that_are(cells, :covered),
+    damp_cells: cells_that_are(cells, :damp),
+    open_cells: open_cells(cells),
+    growth: state.coming_growth(),
+  }
+}
+
+// If so, any one of the damp cells might be left bare.
+pub fn Outlook.is_too_damp(self) -> Bool { @damp_cells > @growth }
+
+pub fn Outlook.sure_letters(self) -> Letters {
+  if @is_too_damp() { @covered_letters } else { @covered_letters.plus(@damp_letters) }
+}
+
+pub fn Outlook.full_answer(self, topic: Topic) -> Answer {
+  game.answer_at(@next_visit, topic, @care, @covered_cells + min(@growth, @open_cells))
+}
+
+pub fn Outlook.reply(self, topic: Topic) -> Reply {
+  // A forecast names no lacking letters, so it doesn't matter what else is carved.
+  sure = @sure_letters()
+  speech.reply(@full_answer(topic), sure, carved: sure)
+}
