@@ -6,6 +6,7 @@ import ./letters { Letter }
 pub type Command =
   | ask(Topic)
   | tend(Chore, patch_names: List<Text>)
+  | imagine(patch_names: List<Text>)
   | find(Letter?)
   | look
   | wait
@@ -32,6 +33,7 @@ fn read_words(line: Str) -> Command {
     [] => :blank
     ["water", ..] => :tend(:water, patch_names(words[1..]))
     ["scrub", ..] => :tend(:scrub, patch_names(words[1..]))
+    ["imagine", ..] => :imagine(patch_names(words[1..]))
     ["find", word] if word.size == 1 => :find(letters.letter_of(word[0]))
     ["find", ..] => :find(none)
     ["look", ..] | ["letters"] => :look

@@ -50,6 +50,13 @@ test "a chore takes any number of patches" {
   expect parse("scrub") == :tend(:scrub, [])
 }
 
+test "imagine reads its names as water does, with or without a question mark" {
+  expect parse("Imagine patches b1 and D2{each("", "?")}") == :imagine(["b1", "d2"])
+  expect parse(each("imagine", "imagine?")) == :imagine([])
+  expect parse("imagine the weather") == :imagine(["the", "weather"])
+  expect parse("Can you imagine the weather?") == :ask(:weather)
+}
+
 test "find takes one letter" {
   expect parse("find C") == :find(2)
   expect parse(each("find", "find 7", "find cat", "find a b")) == :find(none)

@@ -1,5 +1,6 @@
 // Turns each line from the player into a page of text.
 import ./command
+import ./forecast { Outlook }
 import ./game { Chore, Game, Refusal }
 import ./narrator { Page }
 import ./plaque { Patch, Plaque, same_inscription }
@@ -51,6 +52,8 @@ pub fn respond(edit state: Game, line: Str, edit page: Page) -> Outcome {
   match command.parse(line) {
     :ask(topic) => page.show_reply(state, topic)
     :tend(chore, names) => tend(edit state, chore, names, edit page)
+    :imagine(_) if state.is_last_visit() => page.say("There is no next visit to think of.")
+    :imagine(names) => imagine(state, names, edit page)
     :find(some(letter)) => page.say(narrator.place_of(state.plaque, letter))
     :find(none) => page.say("Name one letter, as in \"find S\".")
     :look => page.show_plaque(state)
@@ -77,6 +80,7 @@ fn show_commands(edit page: Page) {
   page.lines.append([
     "  water B2    it will grow faster, and on that patch first",
     "  scrub B2    clear that patch, and the crumbs take root elsewhere",
+    "  imagine B2  hear what that watering would let it say next time",
     "  find S      see where a letter lies bare",
     "  wait        come back in ten years",
     "  look, help, quit",
@@ -109,8 +113,7 @@ fn tend(edit state: Game, chore: Chore, names: [Text], edit page: Page) {
   // One mistyped name cancels the whole line, since scrubbing can't be undone.
   patches = names.filter_map(name => state.plaque.patch_named(name))
   if patches.is_empty() or patches.size < names.size {
-    last = state.plaque.last_patch().name()
-    page.say("Name a patch from A1 to {last}, as in \"{chore.name} C1\".")
+    page.say(naming_hint(state.plaque, chore.name))
     return
   }
 
@@ -124,6 +127,25 @@ fn tend(edit state: Game, chore: Chore, names: [Text], edit page: Page) {
     done = chore_text(chore, patch, state.plaque.lichen_size() < size_before)
     page.say("{done} ({state.chores_left.with_noun("chore", "chores")} left)")
   }
+}
+
+fn imagine(state: Game, names: [Text], edit page: Page) {
+  patches = names.filter_map(name => state.plaque.patch_named(name))
+  if patches.size < names.size {
+    page.say(naming_hint(state.plaque, "imagine"))
+    return
+  }
+
+  outlook = Outlook.after_watering(state, patches) catch refused {
+    page.say(refusal_text(refused.reason, :water, refused.patch))
+    return
+  }
+
+  page.show_forecast(outlook, [:weather, :town, :itself])
+}
+
+fn naming_hint(stone: Plaque, verb: Str) -> Text {
+  "Name a patch from A1 to {stone.last_patch().name()}, as in \"{verb} C1\"."
 }
 
 fn chore_text(chore: Chore, patch: Patch, has_shrunk: Bool) -> Text {

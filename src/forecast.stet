@@ -1,8 +1,8 @@
 // What the lichen is sure to manage at the next visit, however the rest of its growth falls.
-import ./game { Chore, Game, Topic }
+import ./game { Chore, Game, Refusal, Topic }
 import ./history { VisitNumber }
 import ./letters { Letters }
-import ./plaque { cells_that_are, letters_on, open_cells }
+import ./plaque { Patch, cells_that_are, letters_on, open_cells }
 import ./speech { Answer, Reply }
 
 // All that a forecast needs to know of today's game.
@@ -31,6 +31,19 @@ pub fn Outlook.of(state: Game) -> Outlook {
     open_cells: open_cells(cells),
     growth: state.coming_growth(),
   }
+}
+
+pub data Refused { patch: Patch, reason: Refusal }
+
+// Does the real chores, on a copy of the game. Fails with the first refusal.
+pub fn Outlook.after_watering(take state: Game, patches: [Patch]) -> Outlook {
+  require not state.is_last_visit()
+
+  for patch in patches {
+    state.tend(:water, patch) catch reason { fail Refused { patch, reason } }
+  }
+
+  Outlook.of(state)
 }
 
 // If so, any one of the damp cells might be left bare.

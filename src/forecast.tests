@@ -1,12 +1,9 @@
 import ./conversation { usual_inscription }
 import ./sample_games { Past, new_game, topics }
 
-fn watered(take state: Game, names: Str) -> Outlook {
-  for name in names.words() {
-    state.tend(:water, state.plaque.patch_named(name) else panic("there's no {name}"))
-  }
-
-  Outlook.of(state)
+fn watered(state: Game, names: Str) -> Outlook {
+  patches = names.words().map(name => state.plaque.patch_named(name) else panic("it's a patch"))
+  Outlook.after_watering(state, patches)
 }
 
 test "damp letters count while the growth can cover every damp cell, and then none do" {

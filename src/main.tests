@@ -223,6 +223,94 @@ test "the narrator names just the subjects that a short reply tells of" with sce
   expect printed.contains("With enormous effort, the lichen speaks of the sky. \"rain.\"")
 }
 
+const all_silent = """
+  In 1962 it would manage at least this much.
+      The weather: silence.
+      The town: silence.
+      Itself: silence.
+  """
+
+const too_damp = "That's more damp stone than it can cover, so none of it is counted."
+
+test "imagine forecasts all three topics, after today's chores and those that it names"
+    with scenarios {
+  expect last_page(["", "imagine"], seed: 2) == all_silent
+
+  typed = each("Imagine patches b1 and D2?", "water B1\nimagine D2", "water B1 D2\nimagine")
+  expect last_page(["", typed], seed: 2) == """
+    In 1962 it would manage at least this much.
+        The weather: "wet."
+        The town: "feet."
+        Itself: "fed."
+    """
+}
+
+test "three whole patches are too damp in 1952, but not in 1982" with scenarios {
+  expect last_page(["", "imagine B1 A6 A7"], seed: 2) == "{too_damp}\n{all_silent}"
+  expect last_page(["", "wait\n".repeat(3), "imagine B1 A6 A7"], seed: 4) == """
+    In 1992 it would manage at least this much.
+        The weather: "clearer. dense fog. not hot."
+        The town: "rot. few people. no tears."
+        Itself: "sated. a coin. tall one."
+    """
+}
+
+test "a forecast goes by a scrubbing, in its letters and in its mood" with scenarios {
+  expect last_page(["", "wait", "scrub F2", "imagine"], seed: 4) == """
+    In 1972 it would manage at least this much.
+        The weather: "ow."
+        The town: "ohh."
+        Itself: "ow."
+    """
+}
+
+test "a long forecast is wrapped and indented as a reply is" with scenarios {
+  page = last_page(["", "wait\n".repeat(8), "imagine"], seed: 5)
+  lines = page.lines()
+  expect lines.size > 4
+  for line in lines[1..] { expect line == "    {line.trim()}" and line.size <= 76 }
+}
+
+test "imagine gives only the hint for a mistyped name, or else only the first refusal"
+    with scenarios {
+  (names, answer) = each(
+    ("B1", "There's no need to water B1 again today."),
+    ("C3 C3", "There's no need to water C3 again today."),
+    ("A4 A6 A7", "It's too dark now to water A7. That will have to wait."),
+    ("A4 B1 A6 A7", "There's no need to water B1 again today."),
+    ("B1 G9", "Name a patch from A1 to F7, as in \"imagine C1\"."),
+  )
+  expect last_page(["", "water B1", "imagine {names}"], seed: 2) == answer
+  expect last_page(["Rest in peace", "wait", "wait", "imagine D1"])
+    == "The lichen already covers all of D1."
+}
+
+test "there's nothing to forecast at the last visit" with scenarios {
+  typed = each("imagine", "imagine A1?", "imagine Z9")
+  expect last_page(["Rest in peace", "wait\n".repeat(9), typed])
+    == "There is no next visit to think of."
+}
+
+test "a forecast costs no daylight, and doesn't change how the lichen grows" with scenarios {
+  typed = each("imagine", "imagine C1 D2", "imagine C1 C1")
+  expect last_page(["", typed, "water B1 A6 A7", "wait"])
+    == last_page(["", "water B1 A6 A7", "wait"])
+}
+
+test "the opening and the help list the commands" with scenarios {
+  commands = """
+    Ask it about the weather, the town or itself. Or:
+      water B2    it will grow faster, and on that patch first
+      scrub B2    clear that patch, and the crumbs take root elsewhere
+      imagine B2  hear what that watering would let it say next time
+      find S      see where a letter lies bare
+      wait        come back in ten years
+      look, help, quit
+    """
+  expect last_page(["Rest"]).ends_with(commands)
+  expect last_page(["Rest", "help"]).starts_with(commands)
+}
+
 // Some of these leave the lichen with little to say, and one is longer than a row.
 const carved_words: List<Text> = [
   "In memory of the sixty-four men, women and boys of Blackwater",

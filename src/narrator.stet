@@ -2,6 +2,7 @@
 import unicode
 import unicode/wrapping
 import ./facts { Feeling }
+import ./forecast { Outlook }
 import ./game { Game, Topic }
 import ./history
 import ./letters { Letter, Letters }
@@ -10,6 +11,7 @@ import ./plaque { Plaque }
 import ./speech { Advice, Answer, Reply }
 
 const page_width = 76.0
+const reply_indent = "    "
 const places_named = 6
 
 pub data Page { lines: List<Text> = [] }
@@ -42,9 +44,22 @@ pub fn Page.show_reply(edit self, state: Game, topic: Topic) {
   answer = state.full_answer(topic)
   reply = state.ask(topic)
   @say("{question(topic)} {manner(reply, answer, state.plaque.covered_letters())}")
-  if reply is not :silence(_) { @say("\"{reply.spoken()}\"", indent: "    ") }
+  if reply is not :silence(_) { @say("\"{reply.spoken()}\"", indent: reply_indent) }
   if state.advice(topic) is some(advice) {
     @say(advice_text(advice, state.plaque, history.year(state.visit + 1)))
+  }
+}
+
+pub fn Page.show_forecast(edit self, outlook: Outlook, topics: [Topic]) {
+  if outlook.is_too_damp() {
+    @say("That's more damp stone than it can cover, so none of it is counted.")
+  }
+
+  @say("In {history.year(outlook.next_visit)} it would manage at least this much.")
+  for topic in topics {
+    reply = outlook.reply(topic)
+    managed = if reply is :silence(_) { "silence." } else { "\"{reply.spoken()}\"" }
+    @say("{heading(topic)}: {managed}", indent: reply_indent)
   }
 }
 
@@ -112,6 +127,13 @@ table question(topic: Topic) -> Str {
   :town     => "You ask about the town."
   :itself   => "You ask how it is."
   :farewell => "You say goodbye."
+}
+
+table heading(topic: Topic) -> Str {
+  :weather  => "The weather"
+  :town     => "The town"
+  :itself   => "Itself"
+  :farewell => "Goodbye"
 }
 
 table grunting(feeling: Feeling) -> Str {
