@@ -7,6 +7,7 @@ pub type Command =
   | ask(Topic)
   | tend(Chore, patch_names: List<Text>)
   | imagine(patch_names: List<Text>)
+  | plan(Topic?)
   | find(Letter?)
   | look
   | wait
@@ -34,6 +35,7 @@ fn read_words(line: Str) -> Command {
     ["water", ..] => :tend(:water, patch_names(words[1..]))
     ["scrub", ..] => :tend(:scrub, patch_names(words[1..]))
     ["imagine", ..] => :imagine(patch_names(words[1..]))
+    ["plan", ..] => :plan(topic_of(words[1..]))
     ["find", word] if word.size == 1 => :find(letters.letter_of(word[0]))
     ["find", ..] => :find(none)
     ["look", ..] | ["letters"] => :look

@@ -57,6 +57,13 @@ test "imagine reads its names as water does, with or without a question mark" {
   expect parse("Can you imagine the weather?") == :ask(:weather)
 }
 
+test "plan finds its topic by the usual cues" {
+  expect parse(each("plan weather", "plan rain?", "plan for the town's air")) == :plan(:weather)
+  expect parse("Plan for the mill, will you?") == :plan(:town)
+  expect parse(each("plan itself", "plan you")) == :plan(:itself)
+  expect parse(each("plan", "plan?", "plan B2", "plan goodbye")) == :plan(none)
+}
+
 test "find takes one letter" {
   expect parse("find C") == :find(2)
   expect parse(each("find", "find 7", "find cat", "find a b")) == :find(none)

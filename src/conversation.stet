@@ -1,9 +1,10 @@
 // Turns each line from the player into a page of text.
 import ./command
 import ./forecast { Outlook }
-import ./game { Chore, Game, Refusal }
+import ./game { Chore, Game, Refusal, Topic }
 import ./narrator { Page }
 import ./plaque { Patch, Plaque, same_inscription }
+import ./planner
 
 pub const usual_inscription = "In grateful memory of the sixty-four men, women and boys of "
   + "Blackwater Iron Mill who died in the great furnace fire of July 1911. They gave their breath "
@@ -52,8 +53,11 @@ pub fn respond(edit state: Game, line: Str, edit page: Page) -> Outcome {
   match command.parse(line) {
     :ask(topic) => page.show_reply(state, topic)
     :tend(chore, names) => tend(edit state, chore, names, edit page)
-    :imagine(_) if state.is_last_visit() => page.say("There is no next visit to think of.")
+    :imagine(_) | :plan(_) if state.is_last_visit() =>
+      page.say("There is no next visit to think of.")
     :imagine(names) => imagine(state, names, edit page)
+    :plan(some(topic)) => plan(state, topic, edit page)
+    :plan(none) => page.say("Name a topic, as in \"plan weather\".")
     :find(some(letter)) => page.say(narrator.place_of(state.plaque, letter))
     :find(none) => page.say("Name one letter, as in \"find S\".")
     :look => page.show_plaque(state)
@@ -81,6 +85,7 @@ fn show_commands(edit page: Page) {
     "  water B2    it will grow faster, and on that patch first",
     "  scrub B2    clear that patch, and the crumbs take root elsewhere",
     "  imagine B2  hear what that watering would let it say next time",
+    "  plan town   find the best patches to water for one question",
     "  find S      see where a letter lies bare",
     "  wait        come back in ten years",
     "  look, help, quit",
@@ -142,6 +147,13 @@ fn imagine(state: Game, names: [Text], edit page: Page) {
   }
 
   page.show_forecast(outlook, [:weather, :town, :itself])
+}
+
+fn plan(state: Game, topic: Topic, edit page: Page) {
+  patches = planner.best_waterings(state, topic)
+  outlook = Outlook.after_watering(state, patches) catch _ { panic("a plan is never refused") }
+  page.show_plan(patches)
+  page.show_forecast(outlook, [topic])
 }
 
 fn naming_hint(stone: Plaque, verb: Str) -> Text {

@@ -2,7 +2,7 @@
 import ./game { Chore, Game, Refusal, Topic }
 import ./history { VisitNumber }
 import ./letters { Letters }
-import ./plaque { Patch, cells_that_are, letters_on, open_cells }
+import ./plaque { Patch, Plaque, cells_that_are, letters_on, open_cells }
 import ./speech { Answer, Reply }
 
 // All that a forecast needs to know of today's game.
@@ -44,6 +44,36 @@ pub fn Outlook.after_watering(take state: Game, patches: [Patch]) -> Outlook {
   }
 
   Outlook.of(state)
+}
+
+// What watering one patch would add, whatever other patches are watered.
+pub data Watering {
+  patch: Patch,
+  wetted_letters: Letters,
+  wetted_cells: Size,
+  unfenced_cells: Size,  // These were scrubbed today, and would be open to the lichen again.
+}
+
+pub fn Watering.of(stone: Plaque, patch: Patch) -> Watering {
+  cells = stone.cells_in(patch)
+  Watering {
+    patch,
+    wetted_letters: letters_on(cells, :bare).plus(letters_on(cells, :scoured)),
+    wetted_cells: cells_that_are(cells, :bare) + cells_that_are(cells, :scoured),
+    unfenced_cells: cells_that_are(cells, :scoured),
+  }
+}
+
+// A plan tries too many waterings to do each on a copy of the game, so it adds them up instead.
+pub fn Outlook.plus(self, watering: Watering) -> Outlook {
+  Outlook {
+    ..self,
+    care: :water,
+    damp_letters: @damp_letters.plus(watering.wetted_letters),
+    damp_cells: @damp_cells + watering.wetted_cells,
+    open_cells: @open_cells + watering.unfenced_cells,
+    growth: @growth + game.growth_per_watering,
+  }
 }
 
 // If so, any one of the damp cells might be left bare.

@@ -11,7 +11,7 @@ import ./plaque {
 import ./speech { Advice, Answer, Reply }
 
 pub const chores_per_visit = 3
-const growth_per_watering = 2
+pub const growth_per_watering = 2
 
 pub type Topic = weather | town | itself | farewell
 pub type Chore = water | scrub

@@ -285,14 +285,78 @@ test "imagine gives only the hint for a mistyped name, or else only the first re
     == "The lichen already covers all of D1."
 }
 
+test "a plan can be typed back, and comes true" with scenarios {
+  expect last_page(["", "plan weather"], seed: 2) == """
+    Water E1, B3 and D3.
+    In 1962 it would manage at least this much.
+        The weather: "rain. not cold."
+    """
+  expect last_page(["", "Water E1, B3 and D3.", "imagine"], seed: 2) == """
+    In 1962 it would manage at least this much.
+        The weather: "rain. not cold."
+        The town: "toil."
+        Itself: "i drank."
+    """
+  arrival = last_page(["", "Water E1, B3 and D3.", "wait", "weather"], seed: 2)
+  expect arrival.contains("\"rain. not cold.\"")
+}
+
+test "a plan goes by today's chores so far, and keeps within the daylight left" with scenarios {
+  expect last_page(["", "wait", "Plan for the mill, will you?"], seed: 4) == """
+    Water A2, B3 and F4.
+    In 1972 it would manage at least this much.
+        The town: "it ails. fewer."
+    """
+  expect last_page(["", "wait", "scrub F2", "plan itself"], seed: 4) == """
+    Water A4 and E4.
+    In 1972 it would manage at least this much.
+        Itself: "fed. a coin."
+    """
+  arrival = last_page(["", "wait", "scrub F2", "Water A4 and E4.", "wait", "you"], seed: 4)
+  expect arrival.contains("\"fed. a coin.\"")
+  expect last_page(["", "wait\n".repeat(3), "water B1 A6", "plan rain"], seed: 4) == """
+    Water A2.
+    In 1992 it would manage at least this much.
+        The weather: "cleaner air. grey mist. not hot."
+    """
+}
+
+test "a plan with nothing to water forecasts things as they stand" with scenarios {
+  expect last_page(["", "Water E1, B3 and D3.", "plan town"], seed: 2) == """
+    No watering today is sure to help.
+    In 1962 it would manage at least this much.
+        The town: "toil."
+    """
+  expect last_page(["", "water B1 A6 A7", "plan weather"]) == """
+    No watering today is sure to help.
+    {too_damp}
+    In 1962 it would manage at least this much.
+        The weather: silence.
+    """
+  expect last_page(["Rest in peace", "plan town"]) == """
+    No watering today is sure to help.
+    In 1962 it would manage at least this much.
+        The town: silence.
+    """
+  expect last_page(["Rest in peace", "wait\n".repeat(8), "plan you"]) == """
+    No watering today is sure to help.
+    In 2042 it would manage at least this much.
+        Itself: "er."
+    """
+}
+
+test "a plan needs a topic" with scenarios {
+  expect last_page(["", "plan"]) == "Name a topic, as in \"plan weather\"."
+}
+
 test "there's nothing to forecast at the last visit" with scenarios {
-  typed = each("imagine", "imagine A1?", "imagine Z9")
+  typed = each("imagine", "imagine A1?", "imagine Z9", "plan", "plan town")
   expect last_page(["Rest in peace", "wait\n".repeat(9), typed])
     == "There is no next visit to think of."
 }
 
 test "a forecast costs no daylight, and doesn't change how the lichen grows" with scenarios {
-  typed = each("imagine", "imagine C1 D2", "imagine C1 C1")
+  typed = each("imagine", "imagine C1 D2", "imagine C1 C1", "plan town")
   expect last_page(["", typed, "water B1 A6 A7", "wait"])
     == last_page(["", "water B1 A6 A7", "wait"])
 }
@@ -303,6 +367,7 @@ test "the opening and the help list the commands" with scenarios {
       water B2    it will grow faster, and on that patch first
       scrub B2    clear that patch, and the crumbs take root elsewhere
       imagine B2  hear what that watering would let it say next time
+      plan town   find the best patches to water for one question
       find S      see where a letter lies bare
       wait        come back in ten years
       look, help, quit

@@ -7,7 +7,7 @@ import ./game { Game, Topic }
 import ./history
 import ./letters { Letter, Letters }
 import ./picture
-import ./plaque { Plaque }
+import ./plaque { Patch, Plaque }
 import ./speech { Advice, Answer, Reply }
 
 const page_width = 76.0
@@ -48,6 +48,11 @@ pub fn Page.show_reply(edit self, state: Game, topic: Topic) {
   if state.advice(topic) is some(advice) {
     @say(advice_text(advice, state.plaque, history.year(state.visit + 1)))
   }
+}
+
+pub fn Page.show_plan(edit self, patches: [Patch]) {
+  names = series(patches.map(patch => patch.name()))
+  @say(if patches.is_empty() { "No watering today is sure to help." } else { "Water {names}." })
 }
 
 pub fn Page.show_forecast(edit self, outlook: Outlook, topics: [Topic]) {
