@@ -345,6 +345,21 @@ test "a plan with nothing to water forecasts things as they stand" with scenario
     """
 }
 
+test "a plan stops at row 20, and imagine doesn't" with scenarios {
+  inscription = "{"1".repeat(30)} ".repeat(20) + "the rain is so mild and stale"
+  expect last_page([inscription, "plan weather"]) == """
+    No watering today is sure to help.
+    In 1962 it would manage at least this much.
+        The weather: silence.
+    """
+  expect last_page([inscription, "imagine B21 D21"]) == """
+    In 1962 it would manage at least this much.
+        The weather: "mild."
+        The town: "din."
+        Itself: silence.
+    """
+}
+
 test "a plan needs a topic" with scenarios {
   expect last_page(["", "plan"]) == "Name a topic, as in \"plan weather\"."
 }

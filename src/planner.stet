@@ -2,6 +2,7 @@
 import ./forecast { Outlook, Watering }
 import ./game { Game, Topic }
 import ./plaque { Patch }
+import ./sieve
 
 const rows_planned = 20
 
@@ -43,6 +44,10 @@ fn fullest_plan(
   to_beat: Int,
 ) -> Plan? {
   if count == 0 {
+    if not sieve.might_beat(outlook.full_answer(topic), outlook.sure_letters(), to_beat) {
+      return none
+    }
+
     fullness = outlook.reply(topic).fullness()
     return if fullness > to_beat { Plan { patches: [], fullness } } else { none }
   }

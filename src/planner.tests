@@ -78,3 +78,12 @@ test "a patch that was scrubbed today can be watered back" {
   state.tend(:scrub, Patch { index: 0 })
   expect planned(state, :weather) == "A1"
 }
+
+test "it chooses among the first 20 rows, but counts what I watered below them" {
+  expect planned(new_game("{"1".repeat(597)}WETRAIN", 1), :weather) == "F20"
+
+  var state = new_game("T{"1".repeat(599)}WE{"1".repeat(28)}", 1)
+  expect planned(state, :weather) == ""
+  state.tend(:water, Patch { index: 120 })
+  expect planned(state, :weather) == "A1"
+}

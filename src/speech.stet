@@ -265,7 +265,7 @@ fn wish(answer: Answer, clauses: [Text], covered: Letters, carved: Letters) -> L
   covered.lacking_for(goal)
 }
 
-fn ways_to_tell(fact: Fact) -> List<Text> {
+pub fn ways_to_tell(fact: Fact) -> List<Text> {
   var ways = copy phrasebook.wordings(fact)
   ways.push("")
   ways

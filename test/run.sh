@@ -23,6 +23,14 @@ expect_text 'her water bottle.'
 "$PROGRAM" < in > out
 expect_text 'her water bottle.'
 
+{ head -n 1 in; printf 'imagine a1 b30000\nplan you\n'; } | "$PROGRAM" --seed 1 > out
+[ "$(grep -c 'In 1962 it would manage' out)" -eq 2 ]
+
+# The largest plan. slow/plan_speed.sh times it.
+{ yes wealthymindsprovebuckfights | tr -d '\n' | head -c 600; printf '\nwait\nwait\nplan town\n'; } > in
+"$PROGRAM" --seed 1 < in > out
+expect_text '    The town: "'
+
 printf 'Rest \377\r\n\376\r\nquit\r\n' | "$PROGRAM" > out
 expect_text 'You say goodbye.'
 

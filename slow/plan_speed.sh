@@ -1,0 +1,30 @@
+#!/bin/sh
+# Checks that a plan over 20 rows takes two seconds at most. Run it from the project's top. It makes
+# its own build, since the scripts in test/ may be given an unoptimized one that's 30 times slower.
+set -eu
+stet build
+
+# This is the slowest game that a search found. Its 20 rows are solid letters, a few of them scarce.
+inscription=$(tr -d '\n' <<END
+pmuktmemfeogknyclhmmwsmabpbodcsclvcterytvvsivvdsomdvgifawsomcthowtkbsmkufkvtkdfwbiksnuosysyapdwsfsol
+nmolcaneufrskfistcpegptkmsdmsubeaaudtempseimmluommliebfbwnaidiedwartuieiptapntmatssctwkwpvleogmmshhs
+bmkktsmsesboualvbwyckbgtpwivmetvliilmmupumwipyettndmtsrnwlfwioepinvwfkfmmlpmmyfyuwmkrdwkkwtfuafffcbm
+mtslpcwipkutmshcfeskoeoimwfvebkltvttcetytfktsiekaocmnumedemmkmmdbabvsurfohimkemactsmmgntsbskrphvwcsl
+dwoitpytmkogulpktswsvlekcmeemvpyntfemwenipmpkpwfrdfnlsepmnoeowoyiffembwyeitssspewwaettwymogdynhkleto
+tyoimehswrdgnvrdcctweptmimvmdesbemlslmcusopgsecdsisooadfdtunfmtlulewsvemwdpmngnlussncueerowebhtrssiw
+END
+)
+
+decades() {
+  printf 'water %s\nwait\n' 'C15 F18 F19' 'A8 D7 A18' 'E1 C16 A11' 'A20 D20 D15' 'A4 F6 C13' B1 B2 B3 \
+    | head -n $(($1 * 2))
+}
+
+for waits in 0 1 2 3 4 5 6 7 8; do
+  for topic in weather town itself; do
+    { echo "$inscription"; decades "$waits"; echo "plan $topic"; } \
+      | timeout 2 tmp/main --seed 1341 \
+      | grep -q 'it would manage at least this much.' \
+      || { echo "plan $topic was too slow after $waits waits"; exit 1; }
+  done
+done
