@@ -47,6 +47,11 @@ pub fn respond(edit state: Game, line: Str, edit page: Page) -> Outcome {
   claim if command.parse(line) is not :wait { state.visit == old state.visit }
   claim if command.parse(line) is not :wait | :tend(_, _) { identical(state, old state) }
 
+  // Imagining and planning leave the game as it was, including the dice for the lichen's growth.
+  claim if command.parse(line) is :imagine(_) | :plan(_) {
+    identical(state, old state) and result is :goes_on
+  }
+
   // A question never changes the game or ends it, however it's read.
   claim if line.has('?') { identical(state, old state) and result is :goes_on }
 

@@ -1,16 +1,18 @@
 // What the lichen is sure to manage at the next visit, however the rest of its growth falls.
+part proofs/arrival
+
 import ./game { Chore, Game, Refusal, Topic }
 import ./history { VisitNumber }
 import ./letters { Letters }
 import ./plaque { Patch, Plaque, cells_that_are, letters_on, open_cells }
-import ./speech { Answer, Reply }
+import ./speech { Answer, Reply, fullness_of }
 
 // All that a forecast needs to know of today's game.
 pub data Outlook {
   next_visit: VisitNumber,
   care: Chore?,  // Only today's, since it will have forgotten any earlier care by then.
   covered_letters: Letters,
-  damp_letters: Letters,
+  covered_or_damp_letters: Letters,
   covered_cells: Size,
   damp_cells: Size,
   open_cells: Size,
@@ -21,11 +23,12 @@ pub fn Outlook.of(state: Game) -> Outlook {
   require not state.is_last_visit()
 
   cells = state.plaque.cells
+  covered_letters = letters_on(cells, :covered)
   Outlook {
     next_visit: state.visit + 1,
     care: state.care_today,
-    covered_letters: letters_on(cells, :covered),
-    damp_letters: letters_on(cells, :damp),
+    covered_letters,
+    covered_or_damp_letters: covered_letters.plus(letters_on(cells, :damp)),
     covered_cells: cells_that_are(cells, :covered),
     damp_cells: cells_that_are(cells, :damp),
     open_cells: open_cells(cells),
@@ -69,7 +72,7 @@ pub fn Outlook.plus(self, watering: Watering) -> Outlook {
   Outlook {
     ..self,
     care: :water,
-    damp_letters: @damp_letters.plus(watering.wetted_letters),
+    covered_or_damp_letters: @covered_or_damp_letters.plus(watering.wetted_letters),
     damp_cells: @damp_cells + watering.wetted_cells,
     open_cells: @open_cells + watering.unfenced_cells,
     growth: @growth + game.growth_per_watering,
@@ -80,14 +83,20 @@ pub fn Outlook.plus(self, watering: Watering) -> Outlook {
 pub fn Outlook.is_too_damp(self) -> Bool { @damp_cells > @growth }
 
 pub fn Outlook.sure_letters(self) -> Letters {
-  if @is_too_damp() { @covered_letters } else { @covered_letters.plus(@damp_letters) }
+  if @is_too_damp() { @covered_letters } else { @covered_or_damp_letters }
 }
 
 pub fn Outlook.full_answer(self, topic: Topic) -> Answer {
   game.answer_at(@next_visit, topic, @care, @covered_cells + min(@growth, @open_cells))
 }
 
+pub spec fn Outlook.is_capped(self, topic: Topic, limit: Int) -> Bool {
+  speech.is_capped(@full_answer(topic), @sure_letters(), limit)
+}
+
 pub fn Outlook.reply(self, topic: Topic) -> Reply {
+  claim every limit: Int { @is_capped(topic, limit) == (fullness_of(result) <= limit) }
+
   // A forecast names no lacking letters, so it doesn't matter what else is carved.
   sure = @sure_letters()
   speech.reply(@full_answer(topic), sure, carved: sure)

@@ -69,7 +69,7 @@ pub fn Game.full_answer(self, topic: Topic) -> Answer {
 }
 
 // The full answer of a lichen that remembers that care, and covers that many cells.
-pub fn answer_at(visit: VisitNumber, topic: Topic, care: Chore?, size: Size) -> Answer {
+pub fn answer_at(visit: VisitNumber, topic: Topic, care: Chore?, size: Int) -> Answer {
   you = visitor_fact(history.age(visit))
   match topic {
     :weather => history.visits[visit].weather
@@ -85,7 +85,7 @@ table care_fact(last_chore: Chore?) -> Fact {
   some(:scrub) => :scrubbed
 }
 
-table size_fact(cells: Size) -> Fact {
+table size_fact(cells: Int) -> Fact {
   0..=14   => :speck
   15..=49  => :small
   50..=109 => :middling

@@ -38,6 +38,10 @@ pub fn Letters.in_text(text: Str) -> Letters {
 pub fn Letters.total(self) -> Int { @counts.sum() }
 
 pub fn Letters.plus(self, more: Letters) -> Letters {
+  claim every letter in 0..26 {
+    result.counts[letter] == @counts[letter] + more.counts[letter]
+  }
+
   var both = self
   for letter in 0..26 { both.counts[letter] += more.counts[letter] }
   both

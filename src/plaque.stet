@@ -142,7 +142,13 @@ pub fn Plaque.covered_letters(self) -> Letters {
   letters_on(@cells, :covered)
 }
 
+pub spec fn times_on(cells: [Cell], surface: Surface, letter: Int) -> Int {
+  cells.count(cell => cell.surface == surface and cell.letter is some(carved) and carved == letter)
+}
+
 pub fn letters_on(cells: [Cell], surface: Surface) -> Letters {
+  claim every letter in 0..26 { result.counts[letter] == times_on(cells, surface, letter) }
+
   var found = Letters {}
   for cell in cells {
     if cell.surface == surface and cell.letter is some(letter) { found.counts[letter] += 1 }

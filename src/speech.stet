@@ -42,7 +42,17 @@ pub fn Reply.spoken(self) -> Text {
 }
 
 // Any words beat a grunt, all grunts are equal, and a grunt beats silence.
+pub spec fn fullness_of(reply: Reply) -> Int {
+  match reply {
+    :words(clauses) => search.total_fullness(clauses)
+    :grunt(_) => 1
+    :silence(_) => 0
+  }
+}
+
 pub fn Reply.fullness(self) -> Int {
+  claim result == fullness_of(self)
+
   match self {
     :words(clauses) => clauses.sum(clause => search.fullness(clause))
     :grunt(_) => grunt_fullness
@@ -205,6 +215,25 @@ pub proof fn still_speaks(answer: Answer, covered: Letters, longer: Answer, grow
   }
 }
 
+// Nothing that the letters can spell for this answer is fuller than the limit.
+pub spec fn is_capped(answer: Answer, covered: Letters, limit: Int) -> Bool {
+  limit >= 0
+    and every sound in phrasebook.grunts(answer[0].feeling) {
+      if can_spell(covered, sound.bytes) { grunt_fullness <= limit }
+    }
+    and every rival: [Text] {
+      if is_shortening(rival, answer) and search.can_spell_all(covered, rival) {
+        search.total_fullness(rival) <= limit
+      }
+    }
+}
+
+pub proof fn fewer_letters_say_no_more(answer: Answer, few: Letters, many: Letters, limit: Int) {
+  claim if has_gained(many, few, Letters {}) and is_capped(answer, many, limit) {
+    is_capped(answer, few, limit)
+  }
+}
+
 // `carved` is all the letters on the plaque. It only helps to choose what to call lacking.
 pub fn reply(answer: Answer, covered: Letters, carved: Letters) -> Reply {
   claim can_spell(covered, result.spoken().bytes)
@@ -214,6 +243,9 @@ pub fn reply(answer: Answer, covered: Letters, carved: Letters) -> Reply {
   claim if result is :silence(lacking) { is_rightly_silent(lacking, answer, covered) }
   claim (result is :silence(_)) == not can_speak(answer, covered)
   claim is_never_blank(result)
+  claim every limit: Int {
+    is_capped(answer, covered, limit) == (fullness_of(result) <= limit)
+  }
 
   choices = answer.map(fact => ways_to_tell(fact))
   best = search.fullest(choices, covered) else panic("saying nothing takes no letters")
