@@ -82,7 +82,7 @@ pub fn fullest(choices: [List<Text>], stock: Letters) -> Selection? {
   best
 }
 
-spec fn splits_at_last(picks: [Text]) -> Bool {
+pub spec fn splits_at_last(picks: [Text]) -> Bool {
   last = picks.last() else return true
   earlier = picks[..picks.size - 1]
   total_fullness(picks) == total_fullness(earlier) + fullness(last) and every letter in 0..26 {
@@ -90,4 +90,4 @@ spec fn splits_at_last(picks: [Text]) -> Bool {
   }
 }
 
-proof fn split_at_last(picks: [Text]) { claim splits_at_last(picks) }
+pub proof fn split_at_last(picks: [Text]) { claim splits_at_last(picks) }

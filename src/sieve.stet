@@ -1,7 +1,9 @@
 // Tells quickly whether some letters could make a reply fuller than a given one. A plan asks that
 // of nearly 300,000 stocks of letters, and there's no time to work out a reply for each.
+part proofs/sieving
+
 import ./facts { Fact, Feeling }
-import ./letters { Letters }
+import ./letters { Letters, occurrences }
 import ./phrasebook
 import ./search
 import ./speech { Answer }
@@ -10,34 +12,90 @@ import ./speech { Answer }
 type Counts = [u8; 32]
 
 // A way to say something, whose letters the build has already counted.
-data Way { counts: Counts, fullness: Size }
+type Way { text: Text, counts: Counts, fullness: Size }
+  claim @fullness == search.fullness(@text)
+  claim every at in 0..32 {
+    @counts[at] == if at < 26 { occurrences(@text.bytes, at) } else { 0 }
+  }
 
-const ways_by_fact: List<List<Way>> = Fact.all.map(fact => ways_of(speech.ways_to_tell(fact)))
+type Wordings { fact: Fact, ways: List<Way> }
+  claim is_fullest_first(@ways)
+  claim has_way(@ways, "") and every text in phrasebook.wordings(@fact) { has_way(@ways, text) }
 
-const grunts_by_feeling: List<List<Way>> =
-  Feeling.all.map(feeling => ways_of(phrasebook.grunts(feeling)))
+type Grunts { feeling: Feeling, ways: List<Way> }
+  claim every sound in phrasebook.grunts(@feeling) { has_way(@ways, sound) }
+
+const wordings_by_fact: List<Wordings> = Fact.all.map(fact => Wordings.of(fact))
+const grunts_by_feeling: List<Grunts> = Feeling.all.map(feeling => Grunts.of(feeling))
+
+// The build works these out, so that a proof doesn't have to expand the phrasebook.
+const are_wordings_in_place: Bool = every at, entry in wordings_by_fact { Int(entry.fact) == at }
+const are_grunts_in_place: Bool = every at, entry in grunts_by_feeling { Int(entry.feeling) == at }
+
+fn Wordings.of(fact: Fact) -> Wordings {
+  Wordings { fact, ways: ways_of(speech.ways_to_tell(fact)) }
+}
+
+fn Grunts.of(feeling: Feeling) -> Grunts {
+  Grunts { feeling, ways: ways_of(phrasebook.grunts(feeling)) }
+}
+
+fn Way.of(text: Text) -> Way {
+  claim result.text == text
+
+  Way { text, counts: packed(Letters.in_text(text)), fullness: search.fullness(text) }
+}
 
 fn ways_of(texts: [Text]) -> List<Way> {
-  texts.map(text => Way { counts: packed(Letters.in_text(text)), fullness: search.fullness(text) })
+  claim is_fullest_first(result)
+  claim every text in texts { has_way(result, text) }
+
+  texts.map(text => Way.of(text)).sorted_by(way => -way.fullness)
+}
+
+inline fn ways_to_tell(fact: Fact) -> [Way] {
+  claim is_fullest_first(result)
+  claim every text: Text {
+    if tells(text, fact) { has_way(result, text) }
+  }
+
+  prove are_wordings_in_place
+  wordings_by_fact[Int(fact)].ways
+}
+
+fn ways_to_grunt(feeling: Feeling) -> [Way] {
+  claim every sound in phrasebook.grunts(feeling) { has_way(result, sound) }
+
+  prove are_grunts_in_place
+  grunts_by_feeling[Int(feeling)].ways
 }
 
 pub fn might_beat(answer: Answer, covered: Letters, to_beat: Int) -> Bool {
+  claim result or speech.is_capped(answer, covered, to_beat)
+
   stock = packed(covered)
   if to_beat < speech.grunt_fullness {
-    grunts = grunts_by_feeling[Int(answer[0].feeling)]
+    grunts = ways_to_grunt(answer[0].feeling)
     if grunts.any(grunt => has_all(stock, grunt.counts)) { return true }
+    prove every grunt in grunts { not letters.can_spell(covered, grunt.text.bytes) }
   }
 
+  // Saying nothing is always possible, so a limit is never below 0.
+  spec nothing = List.filled(answer.size, "")
+  prove is_spelled(nothing, answer, stock) and search.total_fullness(nothing) == 0
   words_might_beat(answer, stock, to_beat)
 }
 
 simd fn words_might_beat(told: [Fact], stock: Counts, to_beat: Int) -> Bool {
+  claim result or is_limit(to_beat, told, stock)
+
   last = told.last() else return to_beat < 0
   earlier = told[..told.size - 1]
+  ceiling = fullest_apart(earlier, stock)
+  ways = ways_to_tell(last)
+  for at, way in ways {
+    invariant every tried in ways[..at] { cannot_win(tried, earlier, stock, to_beat) }
 
-  // The earlier facts can't do better than each would with the whole stock to itself.
-  ceiling = earlier.sum(fact => fullest_alone(fact, stock))
-  for way in ways_by_fact[Int(last)] {
     if ceiling + way.fullness <= to_beat { break }
     if has_all(stock, way.counts)
         and words_might_beat(earlier, minus(stock, way.counts), to_beat - way.fullness) {
@@ -45,18 +103,50 @@ simd fn words_might_beat(told: [Fact], stock: Counts, to_beat: Int) -> Bool {
     }
   }
 
+  proof no_last_way_wins(ways, told, stock, to_beat)
   false
 }
 
+// The facts can't do better together than each would with the whole stock to itself.
+inline fn fullest_apart(told: [Fact], stock: Counts) -> Int {
+  claim is_limit(result, told, stock)
+
+  var total = 0
+  for at, fact in told {
+    invariant is_limit(total, told[..at], stock)
+
+    fullest = fullest_alone(fact, stock)
+    proof limits_add_up(total, fullest, told[..at + 1], stock)
+    total += fullest
+  }
+
+  total
+}
+
 inline fn fullest_alone(fact: Fact, stock: Counts) -> Size {
-  for way in ways_by_fact[Int(fact)] {
-    if has_all(stock, way.counts) { return way.fullness }
+  claim is_lone_limit(result, fact, stock)
+
+  ways = ways_to_tell(fact)
+  for at, way in ways {
+    invariant every tried in ways[..at] { not fits(tried.counts, stock) }
+
+    if has_all(stock, way.counts) {
+      prove every rival in ways {
+        if fits(rival.counts, stock) { rival.fullness <= way.fullness }
+      }
+
+      return way.fullness
+    }
   }
 
   panic("saying nothing takes no letters")
 }
 
 fn packed(stock: Letters) -> Counts {
+  claim every at in 0..32 {
+    result[at] == if at < 26 { stock.counts[at] } else { 0 }
+  }
+
   var counts: Counts = [0; 32]
   for letter in 0..26 { counts[letter] = u8(stock.counts[letter]) }
   counts
@@ -64,6 +154,8 @@ fn packed(stock: Letters) -> Counts {
 
 // A plan spends most of its time here. With a bit for each letter, it's one vector compare.
 inline fn has_all(stock: Counts, wanted: Counts) -> Bool {
+  claim if fits(wanted, stock) { result }
+
   var lacking: u32 = 0
   for at in 0..32 {
     lacking |= if wanted[at] > stock[at] { u32(1) << at } else { 0 }
@@ -73,6 +165,8 @@ inline fn has_all(stock: Counts, wanted: Counts) -> Bool {
 }
 
 inline fn minus(stock: Counts, used: Counts) -> Counts {
+  claim every at in 0..32 { result[at] == stock[at] - used[at] }
+
   var left = stock
   for at in 0..32 { left[at] -= used[at] }
   left

@@ -1,0 +1,117 @@
+// The terms and lemmas which show that the sieve never holds back a fuller reply.
+part of sieve
+
+spec fn is_fullest_first(ways: [Way]) -> Bool {
+  every at, way in ways {
+    every later in at..ways.size { ways[later].fullness <= way.fullness }
+  }
+}
+
+spec fn has_way(ways: [Way], text: Text) -> Bool {
+  any way in ways { way.text == text }
+}
+
+spec fn fits(wanted: Counts, stock: Counts) -> Bool {
+  every at in 0..32 { wanted[at] <= stock[at] }
+}
+
+spec fn tells(text: Text, fact: Fact) -> Bool { text == "" or phrasebook.wordings(fact).has(text) }
+
+spec fn tells_each(clauses: [Text], told: [Fact]) -> Bool {
+  clauses.size == told.size and every at, clause in clauses { tells(clause, told[at]) }
+}
+
+spec fn is_lone_limit(limit: Int, fact: Fact, stock: Counts) -> Bool {
+  every text: Text {
+    if tells(text, fact)
+        and every letter in 0..26 { occurrences(text.bytes, letter) <= stock[letter] } {
+      search.fullness(text) <= limit
+    }
+  }
+}
+
+spec fn is_spelled(clauses: [Text], told: [Fact], stock: Counts) -> Bool {
+  tells_each(clauses, told)
+    and every letter in 0..26 { search.total_uses(clauses, letter) <= stock[letter] }
+}
+
+// No wordings that the stock can spell together are fuller than the limit.
+spec fn is_limit(limit: Int, told: [Fact], stock: Counts) -> Bool {
+  every rival: [Text] {
+    if is_spelled(rival, told, stock) { search.total_fullness(rival) <= limit }
+  }
+}
+
+// The same holds of the replies that end in this way.
+spec fn cannot_win(last: Way, earlier: [Fact], stock: Counts, to_beat: Int) -> Bool {
+  every rival: [Text] {
+    if fits(last.counts, stock) and tells_each(rival, earlier) and every letter in 0..26 {
+      search.total_uses(rival, letter) + last.counts[letter] <= stock[letter]
+    } {
+      search.total_fullness(rival) + last.fullness <= to_beat
+    }
+  }
+}
+
+proof fn limits_add_up(of_earlier: Int, of_last: Int, told: [Fact], stock: Counts) {
+  require told.size > 0
+  require is_limit(of_earlier, told[..told.size - 1], stock)
+  require is_lone_limit(of_last, told[told.size - 1], stock)
+
+  claim is_limit(of_earlier + of_last, told, stock)
+
+  spec last = told.size - 1
+  prove every rival: [Text] {
+    if is_spelled(rival, told, stock) { search.total_fullness(rival) <= of_earlier + of_last }
+  } by {
+    search.split_at_last(rival)
+    prove is_spelled(rival[..last], told[..last], stock)
+    prove search.fullness(rival[last]) <= of_last
+  }
+}
+
+proof fn no_last_way_wins(ways: [Way], told: [Fact], stock: Counts, to_beat: Int) {
+  require told.size > 0
+  require every text: Text {
+    if tells(text, told[told.size - 1]) { has_way(ways, text) }
+  }
+
+  require every way in ways { cannot_win(way, told[..told.size - 1], stock, to_beat) }
+
+  claim is_limit(to_beat, told, stock)
+
+  spec last = told.size - 1
+  prove every rival: [Text] {
+    if is_spelled(rival, told, stock) { search.total_fullness(rival) <= to_beat }
+  } by {
+    prove has_way(ways, rival[last])
+    prove every way in ways {
+      if way.text == rival[last] { search.total_fullness(rival) <= to_beat }
+    } by {
+      loses_with_its_last_way(rival, way, told, stock, to_beat)
+    }
+  }
+}
+
+proof fn loses_with_its_last_way(
+  rival: [Text],
+  way: Way,
+  told: [Fact],
+  stock: Counts,
+  to_beat: Int,
+) {
+  require told.size > 0, is_spelled(rival, told, stock), way.text == rival[told.size - 1]
+  require cannot_win(way, told[..told.size - 1], stock, to_beat)
+
+  claim search.total_fullness(rival) <= to_beat
+
+  spec last = told.size - 1
+  search.split_at_last(rival)
+  prove every letter in 0..26 {
+    search.total_uses(rival[..last], letter) + way.counts[letter] <= stock[letter]
+  }
+
+  prove every letter in 0..26 { search.total_uses(rival[..last], letter) >= 0 }
+  prove fits(way.counts, stock)
+  prove tells_each(rival[..last], told[..last])
+}
