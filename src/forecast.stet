@@ -1,10 +1,10 @@
 // What the lichen is sure to manage at the next visit, however the rest of its growth falls.
-part proofs/arrival
+part proofs/arrival, proofs/watering
 
 import ./game { Chore, Game, Refusal, Topic }
 import ./history { VisitNumber }
 import ./letters { Letters }
-import ./plaque { Patch, Plaque, cells_that_are, letters_on, open_cells }
+import ./plaque { Patch, Plaque, count_cells, letters_on }
 import ./speech { Answer, Reply, fullness_of }
 
 // All that a forecast needs to know of today's game.
@@ -22,6 +22,8 @@ pub data Outlook {
 pub fn Outlook.of(state: Game) -> Outlook {
   require not state.is_last_visit()
 
+  claim result.is_of(state)
+
   cells = state.plaque.cells
   covered_letters = letters_on(cells, :covered)
   Outlook {
@@ -29,10 +31,10 @@ pub fn Outlook.of(state: Game) -> Outlook {
     care: state.care_today,
     covered_letters,
     covered_or_damp_letters: covered_letters.plus(letters_on(cells, :damp)),
-    covered_cells: cells_that_are(cells, :covered),
-    damp_cells: cells_that_are(cells, :damp),
-    open_cells: open_cells(cells),
-    growth: state.coming_growth(),
+    covered_cells: count_cells(cells, :covered),
+    damp_cells: count_cells(cells, :damp),
+    open_cells: count_cells(cells, :bare) + count_cells(cells, :damp),
+    growth: history.visits[state.visit + 1].vigor + state.extra_growth,
   }
 }
 
@@ -42,11 +44,42 @@ pub data Refused { patch: Patch, reason: Refusal }
 pub fn Outlook.after_watering(take state: Game, patches: [Patch]) -> Outlook {
   require not state.is_last_visit()
 
-  for patch in patches {
-    state.tend(:water, patch) catch reason { fail Refused { patch, reason } }
+  claim succeeds == can_water(old state, patches)
+  claim if succeeds {
+    every start: Outlook {
+      every added: [Watering] {
+        if start.is_of(old state) and are_waterings_of(added, old state.plaque.cells, patches) {
+          result.is_sum_of(start, added)
+        }
+      }
+    }
   }
 
-  Outlook.of(state)
+  spec before = state.plaque.cells
+  for at, patch in patches {
+    invariant can_water(old state, patches[..at])
+    invariant is_watered(state, old state, patches[..at])
+    invariant is_wetted_at(state.plaque.cells, before, patches[..at])
+
+    spec between = state.plaque.cells
+    proof is_dry_until_watered(between, before, patches[..at], patch)
+    state.tend(:water, patch) catch reason { fail Refused { patch, reason } }
+    prove patches[..at + 1] == patches[..at] + [patch]
+    proof count_one_more(state.plaque.cells, between, before, patches[..at], patch)
+  }
+
+  outlook = Outlook.of(state)
+  prove every start: Outlook {
+    every added: [Watering] {
+      if start.is_of(old state) and are_waterings_of(added, before, patches) {
+        outlook.is_sum_of(start, added)
+      }
+    }
+  } by {
+    adding_is_doing(outlook, start, added, state, old state, patches)
+  }
+
+  outlook
 }
 
 // What watering one patch would add, whatever other patches are watered.
@@ -58,12 +91,14 @@ pub data Watering {
 }
 
 pub fn Watering.of(stone: Plaque, patch: Patch) -> Watering {
+  claim result.patch == patch and result.is_of(stone.cells)
+
   cells = stone.cells_in(patch)
   Watering {
     patch,
     wetted_letters: letters_on(cells, :bare).plus(letters_on(cells, :scoured)),
-    wetted_cells: cells_that_are(cells, :bare) + cells_that_are(cells, :scoured),
-    unfenced_cells: cells_that_are(cells, :scoured),
+    wetted_cells: count_cells(cells, :bare) + count_cells(cells, :scoured),
+    unfenced_cells: count_cells(cells, :scoured),
   }
 }
 

@@ -23,7 +23,7 @@ pub type Game {
   pub readonly chores_left: Size = chores_per_visit,
   // The extra cells that it will gain this decade, from water and from crumbs that were scrubbed
   // off.
-  extra_growth: Size = 0,
+  pub readonly extra_growth: Size = 0,
   // The last chore that the lichen felt, in this visit and in the one before. It doesn't feel the
   // scrubbing of bare stone.
   pub readonly care_today: Chore? = none,
@@ -267,6 +267,8 @@ pub fn Game.tend(edit self, chore: Chore, patch: Patch) {
       and @extra_growth == old @extra_growth + if chore is :water { 2 } else { lost }
   }
 
+  claim if succeeds and chore is :water { @care_today is some(:water) }
+
   if @refusal(chore, patch) is some(reason) { fail reason }
   @chores_left -= 1
   match chore {
@@ -285,7 +287,7 @@ pub fn Game.tend(edit self, chore: Chore, patch: Patch) {
 }
 
 // How many cells the lichen will gain by the next visit, if there's room.
-pub fn Game.coming_growth(self) -> Int {
+pub spec fn Game.coming_growth(self) -> Int {
   if @is_last_visit() { 0 } else { history.visits[@visit + 1].vigor + @extra_growth }
 }
 

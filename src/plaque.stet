@@ -157,12 +157,18 @@ pub fn letters_on(cells: [Cell], surface: Surface) -> Letters {
   found
 }
 
-pub fn cells_that_are(cells: [Cell], surface: Surface) -> Int {
+pub spec fn cells_that_are(cells: [Cell], surface: Surface) -> Int {
+  cells.count(cell => cell.surface == surface)
+}
+
+pub fn count_cells(cells: [Cell], surface: Surface) -> Size {
+  claim result == cells_that_are(cells, surface)
+
   cells.count(cell => cell.surface == surface)
 }
 
 // The cells that the lichen may grow on.
-pub fn open_cells(cells: [Cell]) -> Int {
+pub spec fn open_cells(cells: [Cell]) -> Int {
   cells_that_are(cells, :bare) + cells_that_are(cells, :damp)
 }
 
