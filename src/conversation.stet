@@ -155,7 +155,7 @@ fn imagine(state: Game, names: [Text], edit page: Page) {
 }
 
 fn plan(state: Game, topic: Topic, edit page: Page) {
-  patches = planner.best_waterings(state, topic)
+  patches = planner.best_plan(state, topic).patches()
   outlook = Outlook.after_watering(state, patches) catch _ { panic("a plan is never refused") }
   page.show_plan(patches)
   page.show_forecast(outlook, [topic])

@@ -104,6 +104,8 @@ pub fn Watering.of(stone: Plaque, patch: Patch) -> Watering {
 
 // A plan tries too many waterings to do each on a copy of the game, so it adds them up instead.
 pub fn Outlook.plus(self, watering: Watering) -> Outlook {
+  claim result.is_sum_of(self, [watering])
+
   Outlook {
     ..self,
     care: :water,

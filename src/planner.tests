@@ -2,13 +2,15 @@ import ./conversation { usual_inscription }
 import ./sample_games { Past, new_game, topics }
 
 fn planned(state: Game, topic: Topic) -> Text {
-  best_waterings(state, topic).map(patch => patch.name()).join(" ")
+  best_plan(state, topic).patches().map(patch => patch.name()).join(" ")
 }
 
+data Trial { patches: List<Patch>, fullness: Int }
+
 // Every run of waterings in reading order that the real game accepts, with its forecast's fullness.
-fn all_plans(state: Game, topic: Topic, done: [Patch] = []) -> List<Plan> {
+fn all_plans(state: Game, topic: Topic, done: [Patch] = []) -> List<Trial> {
   fullness = Outlook.of(state).reply(topic).fullness()
-  var plans: List<Plan> = [Plan { patches: done, fullness }]
+  var plans: List<Trial> = [Trial { patches: done, fullness }]
   start = done.last().map(patch => patch.index + 1) else 0
   for index in start..=min(state.plaque.last_patch().index, 119) {
     var watered = copy state
@@ -38,7 +40,7 @@ test "the plan is the one that trying every watering finds" (
   set_time_limit(120s)
   state = past.played_on(usual_inscription[start..start + length])
   for topic in topics {
-    expect best_waterings(state, topic) == plain_plan(state, topic)
+    expect best_plan(state, topic).patches() == plain_plan(state, topic)
   }
 }
 
