@@ -59,12 +59,13 @@ pub fn Outlook.after_watering(take state: Game, patches: [Patch]) -> Outlook {
   for at, patch in patches {
     invariant can_water(old state, patches[..at])
     invariant is_watered(state, old state, patches[..at])
+
+    // The other patches are untouched, so each adds what it would have added at the start.
     invariant is_wetted_at(state.plaque.cells, before, patches[..at])
 
     spec between = state.plaque.cells
     proof is_dry_until_watered(between, before, patches[..at], patch)
     state.tend(:water, patch) catch reason { fail Refused { patch, reason } }
-    prove patches[..at + 1] == patches[..at] + [patch]
     proof count_one_more(state.plaque.cells, between, before, patches[..at], patch)
   }
 

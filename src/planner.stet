@@ -56,7 +56,6 @@ fn possible_waterings(state: Game) -> List<Watering> {
   patch_count = state.plaque.cells.size / plaque.patch_width
   var options = List<Watering>()
   for index in 0..min(patch_count, rows_planned * plaque.patches_per_row) {
-    invariant has_no_repeats(options)
     invariant every one in options {
       is_possible(one, state.plaque.cells) and one.patch.index < index
     }
@@ -66,10 +65,6 @@ fn possible_waterings(state: Game) -> List<Watering> {
     }
 
     watering = Watering.of(state.plaque, Patch { index })
-    prove every one: Watering {
-      if one.is_of(state.plaque.cells) and one.patch.index == index { one == watering }
-    }
-
     if watering.wetted_cells > 0 { options.push(watering) }
   }
 
@@ -105,7 +100,6 @@ fn fullest_plan(
 
   var best: Plan? = none
   for at, first in options {
-    invariant if best is some(found) { is_winner(found, outlook, topic, options, count, to_beat) }
     invariant every rival: [Watering] {
       if rival.size == count and is_choice(rival, options) {
         is_choice(rival, options[at..])

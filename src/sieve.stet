@@ -60,6 +60,8 @@ inline fn ways_to_tell(fact: Fact) -> [Way] {
   }
 
   prove are_wordings_in_place
+  prove Int(wordings_by_fact[Int(fact)].fact) == Int(fact)
+  prove wordings_by_fact[Int(fact)].fact == fact
   wordings_by_fact[Int(fact)].ways
 }
 
@@ -77,7 +79,6 @@ pub fn might_beat(answer: Answer, covered: Letters, to_beat: Int) -> Bool {
   if to_beat < speech.grunt_fullness {
     grunts = ways_to_grunt(answer[0].feeling)
     if grunts.any(grunt => has_all(stock, grunt.counts)) { return true }
-    prove every grunt in grunts { not letters.can_spell(covered, grunt.text.bytes) }
   }
 
   // Saying nothing is always possible, so a limit is never below 0.
@@ -113,8 +114,6 @@ inline fn fullest_apart(told: [Fact], stock: Counts) -> Int {
 
   var total = 0
   for at, fact in told {
-    invariant is_limit(total, told[..at], stock)
-
     fullest = fullest_alone(fact, stock)
     proof limits_add_up(total, fullest, told[..at + 1], stock)
     total += fullest

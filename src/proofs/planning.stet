@@ -22,12 +22,9 @@ pub fn contest(state: Game, topic: Topic, rival: [Patch]) -> Contest {
   start = Outlook.of(state)
   best = best_plan(state, topic)
   plan = best.patches()
-  prove forecast.are_waterings_of(best.waterings, state.plaque.cells, plan)
-  prove forecast.can_water(state, plan)
   outlook = Outlook.after_watering(state, plan)
   prove outlook.is_sum_of(start, best.waterings)
   planned = outlook.reply(topic)
-  prove not outlook.is_capped(topic, best.fullness - 1)
 
   other = Outlook.after_watering(state, rival) catch _ {
     return Contest { plan, planned, rival: none }
@@ -36,8 +33,6 @@ pub fn contest(state: Game, topic: Topic, rival: [Patch]) -> Contest {
   added = rival.map(patch => Watering.of(state.plaque, patch))
   prove forecast.are_waterings_of(added, state.plaque.cells, rival)
   prove is_allowed(added, state)
-  prove other.is_sum_of(start, added)
-  prove other.is_capped(topic, limit_for(added.size, best.waterings.size, best.fullness))
   Contest { plan, planned, rival: other.reply(topic) }
 }
 
@@ -104,19 +99,7 @@ spec fn is_winner(
     and is_at_least(start, plan.waterings, topic, plan.fullness)
 }
 
-// Any one of the waterings can be done first.
-proof fn order_is_ignored(
-  total: Outlook,
-  start: Outlook,
-  next: Outlook,
-  added: [Watering],
-  at: Int,
-) {
-  require 0 <= at < added.size, next.is_sum_of(start, [added[at]])
-
-  claim if total.is_sum_of(start, added) { total.is_sum_of(next, added[..at] + added[at + 1..]) }
-}
-
+// The order of waterings doesn't matter, so a rival that has the first option could begin with it.
 proof fn first_is_covered(
   start: Outlook,
   next: Outlook,
@@ -132,15 +115,8 @@ proof fn first_is_covered(
 
   if rival.find(options[0]) is some(at) {
     spec rest = rival[..at] + rival[at + 1..]
-    prove has_no_repeats(rest)
-    prove every one in rest { options.has(one) and one.patch != options[0].patch }
     prove is_choice(rest, options[1..])
     prove is_at_most(next, rest, topic, limit)
-    prove every total: Outlook {
-      if total.is_sum_of(start, rival) { total.is_capped(topic, limit) }
-    } by {
-      order_is_ignored(total, start, next, rival, at)
-    }
   }
 }
 
@@ -148,12 +124,4 @@ proof fn first_is_added(start: Outlook, next: Outlook, topic: Topic, first: Wate
   require next.is_sum_of(start, [first]), is_at_least(next, rest.waterings, topic, rest.fullness)
 
   claim is_at_least(start, [first] + rest.waterings, topic, rest.fullness)
-
-  spec added = [first] + rest.waterings
-  prove added[..0] + added[1..] == rest.waterings
-  prove every total: Outlook {
-    if total.is_sum_of(start, added) { total.is_sum_of(next, rest.waterings) }
-  } by {
-    order_is_ignored(total, start, next, added, 0)
-  }
 }

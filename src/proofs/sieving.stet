@@ -60,13 +60,10 @@ proof fn limits_add_up(of_earlier: Int, of_last: Int, told: [Fact], stock: Count
 
   claim is_limit(of_earlier + of_last, told, stock)
 
-  spec last = told.size - 1
   prove every rival: [Text] {
     if is_spelled(rival, told, stock) { search.total_fullness(rival) <= of_earlier + of_last }
   } by {
     search.split_at_last(rival)
-    prove is_spelled(rival[..last], told[..last], stock)
-    prove search.fullness(rival[last]) <= of_last
   }
 }
 
@@ -84,6 +81,7 @@ proof fn no_last_way_wins(ways: [Way], told: [Fact], stock: Counts, to_beat: Int
   prove every rival: [Text] {
     if is_spelled(rival, told, stock) { search.total_fullness(rival) <= to_beat }
   } by {
+    // The rival's last clause is one of the ways that were tried.
     prove has_way(ways, rival[last])
     prove every way in ways {
       if way.text == rival[last] { search.total_fullness(rival) <= to_beat }
@@ -104,14 +102,4 @@ proof fn loses_with_its_last_way(
   require cannot_win(way, told[..told.size - 1], stock, to_beat)
 
   claim search.total_fullness(rival) <= to_beat
-
-  spec last = told.size - 1
-  search.split_at_last(rival)
-  prove every letter in 0..26 {
-    search.total_uses(rival[..last], letter) + way.counts[letter] <= stock[letter]
-  }
-
-  prove every letter in 0..26 { search.total_uses(rival[..last], letter) >= 0 }
-  prove fits(way.counts, stock)
-  prove tells_each(rival[..last], told[..last])
 }

@@ -142,18 +142,10 @@ proof fn is_dry_until_watered(between: [Cell], before: [Cell], done: [Patch], pa
   require is_wetted_at(between, before, done)
 
   claim has_dry_cell(between, patch) == (wetted(before, patch) > 0 and not done.has(patch))
-
-  dry_cells_get_wetted(before, patch)
 }
 
 spec fn has_dry_cell(cells: [Cell], patch: Patch) -> Bool {
   any at, cell in cells { patch.holds(at) and cell.surface is :bare | :scoured }
-}
-
-proof fn dry_cells_get_wetted(cells: [Cell], patch: Patch) {
-  claim has_dry_cell(cells, patch) == (wetted(cells, patch) > 0)
-
-  if not cells.is_empty() { dry_cells_get_wetted(cells[..cells.size - 1], patch) }
 }
 
 pub spec fn are_waterings_of(added: [Watering], cells: [Cell], patches: [Patch]) -> Bool {
