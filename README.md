@@ -21,6 +21,8 @@ Type an inscription on one line, or press Enter for the usual one. Then:
 | `How is the weather?`, `town`, `How are you?` | ask about the weather, the town or the lichen |
 | `water B2` | make it grow a little faster, and on that patch first |
 | `scrub B2 C2` | clear patches and keep it off them for a decade. What you scrub off grows back elsewhere |
+| `imagine B1 D2` | hear what it would be sure to say at the next visit if you watered those patches, or with none named, as things stand |
+| `plan weather` | find the waterings that would do the most for one question |
 | `find S` | see where a letter lies bare |
 | `wait` | come back in ten years |
 | `look`, `help`, `quit` | see the plaque, read the rules, say goodbye |
@@ -31,9 +33,11 @@ Each visit has daylight to water or scrub three patches. A chore, a wait or a go
 
 New letters only arrive with the next visit, so after a reply the narrator names those that the lichen will need to answer the same question then, or that would let it say more. Advice on a question about the lichen itself reckons on your watering it in that visit.
 
+Imagining and planning cost no daylight. Their forecast counts the letters that are covered now and those on damp stone, unless there's more damp stone than the lichen can cover. The rest of its growth is chance, so it may say more. A plan never scrubs, and chooses only among the first 20 rows, where it takes two seconds at most. `imagine` works on any row.
+
 ## What's proved
 
-The claims are in src/game.stet, src/proofs/decade.stet, src/speech.stet and src/conversation.stet. They cover calls that return: indexes and arithmetic that aren't proved safe are checked at run time.
+The claims are in src/game.stet, src/speech.stet, src/conversation.stet and src/proofs/. They cover calls that return: indexes and arithmetic that aren't proved safe are checked at run time.
 
 Of every reply that the game works out:
 
@@ -57,10 +61,19 @@ Of tending and waiting:
 - In a decade the lichen gains that decade's growth, plus two cells for each watering and one for each cell scrubbed off, as far as there's open stone. That's at least six cells if there's room.
 - Whatever chores you do in a visit, at the next one the patches that you last scrubbed are bare. It covers all that you last watered, or else it took no other stone. After one or two waterings, it always covers them.
 
+Of the forecasts and plans that the game works out:
+
+- If you wait with the game as a forecast supposes it, the lichen has the forecast's full answer and at least its letters on your arrival, and its reply is at least as full. Here any words beat a grunt, all grunts are equal, and a grunt beats silence.
+- Imagined waterings are the real chores, done on a copy of the game. They're all accepted just when there's daylight for them, no patch comes twice, and each has a cell that's neither covered nor damp.
+- A plan's waterings are in the first 20 rows, and none is refused. No others that you could still do there, in any order, have a fuller forecast for that topic, or as full a one with fewer waterings.
+- A line that's read as `imagine` or `plan` doesn't end the game or change any of it, including the dice for the lichen's growth.
+
 ## What's only tested
 
 - **The printed page.** The proofs stop at the reply and the plaque as values, and only count the letters of the spoken text. Generated games are played through main and read back. The picture, "Its letters", the quoted reply, the lacking letters, the advice and where letters lie have to agree with each other and with those values. Pictures with wide glyphs are read back by themselves, at the widths that Unicode gives, which a terminal may not follow.
 - **Reading commands,** which includes finding a patch by its name and doing the chore or the wait that was typed.
+- **How a forecast or a plan is printed,** which refusal `imagine` gives, and that a plan takes the earliest of equal patches, in reading order. Plans on small plaques are compared with trying every watering in the real game.
+- **How long a plan takes.** slow/plan_speed.sh checks the two seconds on the slowest game that a search found. It's run by hand.
 - **What's in the phrasebook, and what the English means.** Each fact has at least twelve wordings. Each wording has to use a telltale of its fact, or deny a rival's, and use none that's at odds with it. A wording that added something false in words that the list doesn't know would still pass. The scenes are checked against their facts in the same way, so far as they show them.
 - **Which letters are called lacking or needed:** that they're the fewest, and that they're on the plaque if they can be.
 - The advice on how to say more, what the lichen believes of its care, its size and your age, carving the inscription, and how the lichen creeps.
