@@ -1,7 +1,7 @@
 # Notes
 
 ## Open questions about the spec
-None.
+- What should the parting do if I've scrubbed off letters that its first words need? The ticket has it say them at every goodbye, but they're a reply, so that would break rule 1, and shortening them would break rule 12. For now it doesn't say them, and the narrator gives their year and the letters that it lacks. If they should be free of rule 1, as a forecast is, that rule and SPEC.md need an exception.
 
 ## Rules that must always hold
 1. No reply uses a letter more often than the lichen covers it. A forecast is the narrator's, and may use letters that aren't covered yet.
@@ -11,10 +11,11 @@ None.
 5. The lichen loses only the letters that I scrub, and the inscription never changes.
 6. It grows first where I water, and stays off what I scrubbed until my next visit.
 7. If at the next visit the lichen covers the letters that it had and those I was told it would need, it isn't silent on that question. For a question about itself, this holds when the last chore that it felt was a watering, and it still remembers it.
-8. A line with a question mark never changes the game or ends it.
+8. A line with a question mark never ends the game, and changes nothing in it, except that the answer may be remembered as the lichen's first words.
 9. If I do just the waterings behind a forecast, none is refused, and when I wait and ask on arrival, the reply is at least as full as the forecast.
 10. No waterings that I could still do today, in the first 20 rows, have a fuller forecast for that topic than the plan's.
 11. Imagining and planning never change the game, or how the lichen will grow.
+12. What it says again at the parting is, word for word, the first answer in words that I heard, with the right year.
 
 ## Other rules
 - A game lasts one life: ten visits, from 1952 to 2042. Nothing is saved between runs.
@@ -43,3 +44,6 @@ None.
 - `plan` never scrubs. To it, any words beat a grunt, all grunts are equal, and a grunt beats silence. Among equals it takes the fewest waterings, and then the earliest patches in reading order, comparing the first, then the second, then the third.
 - A plan about the lichen may water stone just to change its keeping or its size, even if that leaves more damp stone than it can cover.
 - At the last visit, `imagine` and `plan` only say that there's no next visit, whatever follows the word.
+- Its first words are its earliest reply in words to a question about the weather, the town or itself, with or without a `?`. A grunt, a silence, a forecast and the goodbye don't count.
+- It says them again straight after any goodbye, with the year of the visit in which it first said them, and no advice. If it has never answered in words, the parting doesn't mention them.
+- They're a reply of their own, so the goodbye uses up none of their letters. It needs to cover those letters at the parting, on any cells, so ones that were scrubbed off and have grown back will do.
