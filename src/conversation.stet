@@ -43,20 +43,28 @@ pub fn respond(edit state: Game, line: Str, edit page: Page) -> Outcome {
     }
   }
 
-  // Only waiting passes time, so a watering or a fence lasts until then. Talk changes nothing.
+  // Only waiting passes time, so a watering or a fence lasts until then.
   claim if command.parse(line) is not :wait { state.visit == old state.visit }
-  claim if command.parse(line) is not :wait | :tend(_, _) { identical(state, old state) }
+
+  // Asking changes nothing but the first words, and other talk changes nothing at all.
+  claim if command.parse(line) is :ask(_) { state.is_same_but_for_first_words(old state) }
+  claim if command.parse(line) is not :wait | :tend(_, _) | :ask(_) { identical(state, old state) }
 
   // Imagining and planning leave the game as it was, including the dice for the lichen's growth.
   claim if command.parse(line) is :imagine(_) | :plan(_) {
     identical(state, old state) and result is :goes_on
   }
 
-  // A question never changes the game or ends it, however it's read.
-  claim if line.has('?') { identical(state, old state) and result is :goes_on }
+  // A question never ends the game or changes anything else in it, however it's read.
+  claim if line.has('?') {
+    state.is_same_but_for_first_words(old state) and result is :goes_on
+  }
 
   match command.parse(line) {
-    :ask(topic) => page.show_reply(state, topic)
+    :ask(topic) => {
+      reply = state.hear(topic)
+      page.show_reply(state, topic, reply)
+    }
     :tend(chore, names) => tend(edit state, chore, names, edit page)
     :imagine(_) | :plan(_) if state.is_last_visit() =>
       page.say("There is no next visit to think of.")
@@ -183,7 +191,7 @@ fn refusal_text(refusal: Refusal, chore: Chore, patch: Patch) -> Text {
 }
 
 fn show_parting(state: Game, edit page: Page) {
-  page.show_reply(state, :farewell)
+  page.show_reply(state, :farewell, state.ask(:farewell))
   page.skip_line()
   page.say(
     if state.is_last_visit() {

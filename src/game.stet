@@ -17,6 +17,8 @@ pub type Topic = weather | town | itself | farewell
 pub type Chore = water | scrub
 pub type Refusal = out_of_daylight | already_done | already_covered | no_more_visits
 
+pub data FirstWords { clauses: List<Text>, visit: VisitNumber }
+
 pub type Game {
   pub readonly plaque: Plaque,
   pub readonly visit: VisitNumber = 0,
@@ -28,6 +30,8 @@ pub type Game {
   // scrubbing of bare stone.
   pub readonly care_today: Chore? = none,
   care_last_visit: Chore? = none,
+  // Its earliest reply in words to a question.
+  pub readonly first_words: FirstWords? = none,
   rng: random.Rng,
 }
 
@@ -118,6 +122,21 @@ pub fn Game.ask(self, topic: Topic) -> Reply {
   }
 
   speech.reply(@full_answer(topic), @plaque.covered_letters(), @plaque.carved_letters())
+}
+
+// The reply that the player hears. Unlike `ask`, it's remembered if it's the lichen's first words.
+pub fn Game.hear(edit self, topic: Topic) -> Reply {
+  reply = @ask(topic)
+  if @first_words is none and topic is not :farewell and reply is :words(clauses) {
+    @first_words = FirstWords { clauses, visit: @visit }
+  }
+
+  reply
+}
+
+// Everything but the first words is the same, including the dice for the lichen's growth.
+pub spec fn Game.is_same_but_for_first_words(self, before: Game) -> Bool {
+  identical(self, Game { ..before, first_words: @first_words })
 }
 
 // A lichen that covered the lacking letters as well would not be silent. The facts change from

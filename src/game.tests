@@ -154,3 +154,31 @@ test "however it's tended, each letter of a reply can be crossed off the plaque"
     }
   }
 }
+
+fn game_at_second_visit(carved: Str) -> Game {
+  var game = Game.new(Plaque.carve(carved) else panic("it has letters"), 1)
+  game.tend(:water, Patch { index: 2 })
+  game.tend(:water, Patch { index: 3 })
+  game.pass_decade()
+  game
+}
+
+test "the first reply in words is remembered, with its visit, and no later one replaces it" {
+  var game = game_at_second_visit("Rain, dirt")
+  expect game.first_words is none
+
+  :words(clauses) = game.hear(:weather) else panic("it can spell rain")
+  expect game.first_words == FirstWords { clauses, visit: 1 }
+
+  game.pass_decade()
+  expect game.hear(:weather) is :words(later) and later != clauses
+  expect game.first_words == FirstWords { clauses, visit: 1 }
+}
+
+test "a grunt, a silence and a goodbye aren't first words" {
+  var game = game_at_second_visit("Ta ta, ow")
+  expect game.hear(:weather) is :grunt(_)
+  expect game.hear(:itself) is :silence(_)
+  expect game.hear(:farewell) is :words(_)
+  expect game.first_words is none
+}

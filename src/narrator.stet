@@ -40,9 +40,8 @@ pub fn Page.show_plaque(edit self, state: Game) {
   @say(if covered.total() == 0 { "It covers no letters." } else { "Its letters: {tally(covered)}" })
 }
 
-pub fn Page.show_reply(edit self, state: Game, topic: Topic) {
+pub fn Page.show_reply(edit self, state: Game, topic: Topic, reply: Reply) {
   answer = state.full_answer(topic)
-  reply = state.ask(topic)
   @say("{question(topic)} {manner(reply, answer, state.plaque.covered_letters())}")
   if reply is not :silence(_) { @say("\"{reply.spoken()}\"", indent: reply_indent) }
   if state.advice(topic) is some(advice) {
