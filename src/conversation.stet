@@ -192,6 +192,7 @@ fn refusal_text(refusal: Refusal, chore: Chore, patch: Patch) -> Text {
 
 fn show_parting(state: Game, edit page: Page) {
   page.show_reply(state, :farewell, state.ask(:farewell))
+  page.show_first_words(state)
   page.skip_line()
   page.say(
     if state.is_last_visit() {

@@ -134,6 +134,14 @@ pub fn Game.hear(edit self, topic: Topic) -> Reply {
   reply
 }
 
+// This is a reply like any other, so it can't use letters that have been scrubbed off since. It's
+// word for word or not at all.
+pub fn Game.say_again(self, first: FirstWords) -> Reply {
+  words = Reply.words(first.clauses)
+  lacking = @plaque.covered_letters().lacking_for(words.spoken())
+  if lacking.total() == 0 { words } else { :silence(lacking) }
+}
+
 // Everything but the first words is the same, including the dice for the lichen's growth.
 pub spec fn Game.is_same_but_for_first_words(self, before: Game) -> Bool {
   identical(self, Game { ..before, first_words: @first_words })

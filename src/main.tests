@@ -1,6 +1,7 @@
 // These tests play the real main on a simulated machine.
 import server/scenarios { run_command }
 import ./game { Chore, Topic }
+import ./history
 import ./letters { Letters }
 import ./picture
 import ./plaque { Patch }
@@ -391,6 +392,108 @@ test "the opening and the help list the commands" with scenarios {
   expect last_page(["Rest", "help"]).starts_with(commands)
 }
 
+// With seed 2, it answers "rain. not cold." in 1962.
+const until_first_words = "\nwater E1 B3 D3\nwait\nweather"
+
+test "at the parting it says its first words again, whether or not I asked with a ?"
+    with scenarios {
+  expect last_page([until_first_words + each("", "?"), "quit"], seed: 2) == """
+    You say goodbye. The lichen strains, but no sound comes. It lacks a U.
+    Then it says again the first words that it ever said to you, in 1962.
+        "rain. not cold."
+
+    You go off down the lane, and leave the plaque to the weather.
+    """
+}
+
+test "silences and grunts before its first words don't count, nor do answers after them"
+    with scenarios {
+  typed =
+    "weather\nyou\nwater E1 B3 D3\nwait\nyou\nwait\nHow is the weather?\nyou\nwait\nwait\ntown"
+  expect last_page(["", typed, "goodbye"], seed: 2) == """
+    You say goodbye. After some thought, the lichen speaks of parting, you and
+    what comes after.
+        "ta ta. you are grown. i hold on."
+    Then it says again the first words that it ever said to you, in 1962.
+        "i drank."
+
+    You go off down the lane, and leave the plaque to the weather.
+    """
+  expect last_page(["", "wait", "you", "weather", "town", "exit"]) == """
+    You say goodbye. The lichen manages a wistful noise.
+        "oh."
+    Then it says again the first words that it ever said to you, in 1962.
+        "feet."
+
+    You go off down the lane, and leave the plaque to the weather.
+    """
+}
+
+test "forecasts and the goodbye itself aren't first words" with scenarios {
+  typed = "plan weather\nwater E1 B3 D3\nwait\nimagine\nwait\nwait\nwait"
+  expect last_page(["", typed, "bye"], seed: 2) == """
+    You say goodbye. After some thought, the lichen speaks of parting, you and
+    what comes after.
+        "ta ta. you are grown. i hold on."
+
+    You go off down the lane, and leave the plaque to the weather.
+    """
+}
+
+test "waiting at the last visit brings back its first words, from long ago or from today"
+    with scenarios {
+  typed = "weather\nwater D2\nwait\nweather\n{"wait\n".repeat(8)}weather"
+  expect last_page(["", typed, "wait"], seed: 35) == """
+    You say goodbye. As if it had been saving this up, the lichen speaks of
+    parting, you and what comes after.
+        "adieu. you are grey now. i shall spell your name when i have grown the
+        letters."
+    Then it says again the first words that it ever said to you, in 1962.
+        "wet."
+
+    Your granddaughter comes back and asks who you were talking to. You tell
+    her. After a while, she unscrews her water bottle.
+    """
+  expect last_page(["", "wait\n".repeat(9), "town", "weather", "wait"], seed: 2) == """
+    You say goodbye. As if it had been saving this up, the lichen speaks of
+    parting, you and what comes after.
+        "go easy, dear one. you are slow. i will remember you with the others."
+    Then it says again the first words that it ever said to you, in 2042.
+        "the mill wears green now. the young thrive here now. the lost rest."
+
+    Your granddaughter comes back and asks who you were talking to. You tell
+    her. After a while, she unscrews her water bottle.
+    """
+}
+
+test "long first words are wrapped as any reply is" with scenarios {
+  expect last_page(["", "wait\n".repeat(9), "town", "quit"], seed: 5).contains("""
+    Then it says again the first words that it ever said to you, in 2042.
+        "the mill wears green. the young take root here now. the dead rest at
+        last."
+
+    Your granddaughter
+    """)
+}
+
+test "without a goodbye, it doesn't say its first words again" with scenarios {
+  expect last_page([until_first_words, "goodbye?"], seed: 2) == question_hint
+  expect not transcript([until_first_words, "goodbye?"], seed: 2).contains("first words")
+}
+
+test "it can't say its first words with letters that I've scrubbed off, until they grow back"
+    with scenarios {
+  expect last_page([until_first_words, "scrub B3", "quit"], seed: 2) == """
+    You say goodbye. The lichen strains, but no sound comes. It lacks an H.
+    Then it strains for the first words that it ever said to you, in 1962, but
+    no sound comes. It lacks an A, a C and an L.
+
+    You go off down the lane, and leave the plaque to the weather.
+    """
+  expect transcript([until_first_words, "scrub B3", "wait", "water B3", "wait", "quit"], seed: 2)
+    .contains("ever said to you, in 1962. \"rain. not cold.\" You go off")
+}
+
 // Some of these leave the lichen with little to say, and one is longer than a row.
 const carved_words: List<Text> = [
   "In memory of the sixty-four men, women and boys of Blackwater",
@@ -528,6 +631,26 @@ fn check_advice(page: Str, topic: Topic, state: Game, spots: [Spot]) {
   }
 }
 
+// Goes only by what was printed: the pages before the parting, and the last picture.
+fn check_first_words(parting: Str, earlier: [Str], spots: [Spot]) {
+  told = reader.between(parting, "\nThen it ", "\n\n")
+  (year, quoted) = reader.first_words(earlier) else {
+    expect told is none
+    return
+  }
+
+  again = told else panic("the parting leaves out its first words")
+  first_words = "the first words that it ever said to you, in {year}"
+  lacking = reader.under_lichen(spots).lacking_for(quoted)
+  if lacking == Letters {} {
+    expect again == "says again {first_words}.\n{quoted}"
+  } else {
+    list = reader.between(reader.prose(again), "It lacks ", ".") else panic("it names no letters")
+    expect reader.prose(again) == "strains for {first_words}, but no sound comes. It lacks {list}."
+    expect reader.letters_listed(list, spots) == lacking
+  }
+}
+
 fn check_life(seed: u16, inscription: Str, chores: [Chores; 10]) {
   arrival = Game.new(Plaque.carve(inscription) else panic("it has letters"), seed)
   turns = whole_life(arrival, chores)
@@ -552,7 +675,10 @@ fn check_life(seed: u16, inscription: Str, chores: [Chores; 10]) {
     match turn.line.words().list() {
       ["look" | "wait"] => spots = checked_picture(page, turn.state)
       ["find", name] => reader.expect_whereabouts(page, name, spots)
-      ["goodbye"] => check_reply(page, :farewell, turn.state, spots)
+      ["goodbye"] => {
+        check_reply(page.cut_text("\nThen it ").0, :farewell, turn.state, spots)
+        check_first_words(page, pages[..2 + at], spots)
+      }
       [name] =>
         check_reply(page, Topic.from_name(name) else panic("it's a topic"), turn.state, spots)
       else => {}
@@ -579,6 +705,33 @@ test "they agree on a plaque with too few letters to say much" (
 ) with scenarios {
   set_time_limit(120s)
   check_life(seed, few.map(letter => letter.name).join(""), chores)
+}
+
+const casual_lines: List<Text> = [
+  "weather",
+  "Any news?",
+  "How are you?",
+  "imagine",
+  "scrub C1",
+  "scrub B1 D1",
+  "water C1 D1",
+  "wait?",
+]
+
+type CasualLine = Int where 0 <= it < 8
+type CasualVisit = List<CasualLine> where it.size <= 4
+
+test "whenever I ask, scrub and leave, the parting goes by the first words that I heard" (
+  seed: u16,
+  visits: [CasualVisit; 10],
+  leaving: history.VisitNumber,
+) with scenarios {
+  set_time_limit(120s)
+  typed = visits[..=leaving].map(lines => lines.map(line => casual_lines[line]).join("\n"))
+  printed = output(["In memory of the dead workers", typed.join("\nwait\n"), "look", "quit"], seed)
+  pages = printed.split_text("\n\n\n").list()
+  last = pages.size - 1
+  check_first_words(pages[last], pages[..last], reader.picture(pages[last - 1]))
 }
 
 // The facts that the lichen will really have to tell at the next visit, if it's watered first.

@@ -43,11 +43,26 @@ pub fn Page.show_plaque(edit self, state: Game) {
 pub fn Page.show_reply(edit self, state: Game, topic: Topic, reply: Reply) {
   answer = state.full_answer(topic)
   @say("{question(topic)} {manner(reply, answer, state.plaque.covered_letters())}")
-  if reply is not :silence(_) { @say("\"{reply.spoken()}\"", indent: reply_indent) }
+  if reply is not :silence(_) { @quote(reply) }
   if state.advice(topic) is some(advice) {
     @say(advice_text(advice, state.plaque, history.year(state.visit + 1)))
   }
 }
+
+pub fn Page.show_first_words(edit self, state: Game) {
+  first = state.first_words else return
+  first_words = "the first words that it ever said to you, in {history.year(first.visit)}"
+  reply = state.say_again(first)
+  if reply is :silence(lacking) {
+    lacks = listed(lacking, state.plaque.covered_letters())
+    @say("Then it strains for {first_words}, but no sound comes. It lacks {lacks}.")
+  } else {
+    @say("Then it says again {first_words}.")
+    @quote(reply)
+  }
+}
+
+fn Page.quote(edit self, reply: Reply) { @say("\"{reply.spoken()}\"", indent: reply_indent) }
 
 pub fn Page.show_plan(edit self, patches: [Patch]) {
   names = series(patches.map(patch => patch.name()))

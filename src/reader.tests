@@ -75,6 +75,19 @@ pub fn letters_listed(list: Str, spots: [Spot]) -> Letters {
   Letters.in_text(spelled)
 }
 
+// The year of the first answer in words, and its indented lines just as they were printed.
+pub fn first_words(pages: [Str]) -> (Text, Text)? {
+  var year = ""
+  for page in pages {
+    if between(page, "~ ", ". You are ") is some(heading) { year = heading }
+    if page.starts_with("You ask ") and prose(page).contains("the lichen speaks of") {
+      return (year, page.lines().filter(line => line.starts_with("    ")).join("\n"))
+    }
+  }
+
+  none
+}
+
 pub fn tells_whereabouts(page: Str, name: Str) -> Bool {
   text = prose(page)
   text.contains("{name} lies bare")

@@ -23,6 +23,9 @@ expect_text 'her water bottle.'
 "$PROGRAM" < in > out
 expect_text 'her water bottle.'
 
+{ head -n 1 in; yes wait | head -n 9; printf 'weather\nwait\n'; } | "$PROGRAM" --seed 1 > out
+expect_text 'Then it says again the first words that it ever said to you, in 2042.'
+
 { head -n 1 in; printf 'imagine a1 b30000\nplan you\n'; } | "$PROGRAM" --seed 1 > out
 [ "$(grep -c 'In 1962 it would manage' out)" -eq 2 ]
 
