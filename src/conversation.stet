@@ -60,6 +60,15 @@ pub fn respond(edit state: Game, line: Str, edit page: Page) -> Outcome {
     state.is_same_but_for_first_words(old state) and result is :goes_on
   }
 
+  // The first answer in words becomes the first words, and no other line sets or replaces them.
+  claim if old state.first_words is none
+      and command.parse(line) is :ask(topic)
+      and (old state).ask(topic) is :words(clauses) {
+    state.first_words is some(first) and first.clauses == clauses and first.visit == state.visit
+  } else {
+    state.first_words == old state.first_words
+  }
+
   match command.parse(line) {
     :ask(topic) => {
       reply = state.hear(topic)
@@ -122,6 +131,7 @@ pub spec fn is_named(stone: Plaque, names: [Text], at: Int) -> Bool {
 fn tend(edit state: Game, chore: Chore, names: [Text], edit page: Page) {
   claim same_inscription(old state.plaque.cells, state.plaque.cells)
   claim state.visit == old state.visit
+  claim state.first_words == old state.first_words
   claim every at, before in old state.plaque.cells {
     if before.surface is :covered and state.plaque.cells[at].surface is not :covered {
       chore is :scrub and is_named(old state.plaque, names, at)

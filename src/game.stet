@@ -8,6 +8,7 @@ import ./letters { occurrences }
 import ./plaque {
   Cell, Patch, Plaque, Surface, cells_that_are, gain, open_cells, same_inscription, times_covered,
 }
+import ./search
 import ./speech { Advice, Answer, Reply }
 
 pub const chores_per_visit = 3
@@ -18,6 +19,8 @@ pub type Chore = water | scrub
 pub type Refusal = out_of_daylight | already_done | already_covered | no_more_visits
 
 pub data FirstWords { clauses: List<Text>, visit: VisitNumber }
+
+spec fn FirstWords.uses(self, letter: Int) -> Int { search.total_uses(@clauses, letter) }
 
 pub type Game {
   pub readonly plaque: Plaque,
@@ -39,6 +42,7 @@ pub fn Game.new(take carved: Plaque, seed: Int) -> Game {
   claim same_inscription(old carved.cells, result.plaque.cells)
   claim plaque.only_spread(old carved.cells, result.plaque.cells)
   claim gain(old carved.cells, result.plaque.cells) == min(5, open_cells(old carved.cells))
+  claim result.first_words is none
 
   var rng = random.new(seed)
   carved.grow(history.visits[0].vigor, edit rng)
@@ -126,6 +130,16 @@ pub fn Game.ask(self, topic: Topic) -> Reply {
 
 // The reply that the player hears. Unlike `ask`, it's remembered if it's the lichen's first words.
 pub fn Game.hear(edit self, topic: Topic) -> Reply {
+  claim result == (old self).ask(topic)
+  claim @is_same_but_for_first_words(old self)
+
+  // The first answer in words is kept with its visit, and nothing else is.
+  claim if old @first_words is none and topic is not :farewell and result is :words(clauses) {
+    @first_words is some(first) and first.clauses == clauses and first.visit == @visit
+  } else {
+    @first_words == old @first_words
+  }
+
   reply = @ask(topic)
   if @first_words is none and topic is not :farewell and reply is :words(clauses) {
     @first_words = FirstWords { clauses, visit: @visit }
@@ -137,9 +151,33 @@ pub fn Game.hear(edit self, topic: Topic) -> Reply {
 // This is a reply like any other, so it can't use letters that have been scrubbed off since. It's
 // word for word or not at all.
 pub fn Game.say_again(self, first: FirstWords) -> Reply {
+  claim every letter in 0..26 {
+    occurrences(result.spoken().bytes, letter) <= times_covered(@plaque.cells, letter)
+  }
+
+  // It says them whenever it can, and otherwise lacks exactly the letters that are missing.
+  claim if every letter in 0..26 { first.uses(letter) <= times_covered(@plaque.cells, letter) } {
+    result is :words(clauses) and clauses == first.clauses
+  } else {
+    result is :silence(missing) and every letter in 0..26 {
+      missing.counts[letter] == max(first.uses(letter) - times_covered(@plaque.cells, letter), 0)
+    }
+  }
+
   words = Reply.words(first.clauses)
   lacking = @plaque.covered_letters().lacking_for(words.spoken())
   if lacking.total() == 0 { words } else { :silence(lacking) }
+}
+
+// Only losing letters can keep it from saying an answer again.
+pub proof fn kept_letters_are_enough(earlier: Game, later: Game, topic: Topic, first: FirstWords) {
+  require every letter in 0..26 {
+    times_covered(later.plaque.cells, letter) >= times_covered(earlier.plaque.cells, letter)
+  }
+
+  claim if earlier.ask(topic) returns :words(clauses) and clauses == first.clauses {
+    if later.say_again(first) returns reply { reply == :words(clauses) }
+  }
 }
 
 // Everything but the first words is the same, including the dice for the lichen's growth.
@@ -261,6 +299,7 @@ pub spec fn after_chore(chore: Chore, surface: Surface) -> Surface {
 
 pub fn Game.tend(edit self, chore: Chore, patch: Patch) {
   claim if fails { identical(self, old self) }
+  claim @first_words == old @first_words
   claim same_inscription(old @plaque.cells, @plaque.cells)
 
   // The lichen loses only what's scrubbed.
@@ -322,6 +361,7 @@ pub fn Game.pass_decade(edit self) {
   require not @is_last_visit()
 
   claim @visit == old @visit + 1 and @chores_left == 3 and @extra_growth == 0
+  claim @first_words == old @first_words
   claim same_inscription(old @plaque.cells, @plaque.cells)
 
   // The lichen keeps what it has, and stays off what was scrubbed.
