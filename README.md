@@ -35,11 +35,13 @@ New letters only arrive with the next visit, so after a reply the narrator names
 
 Imagining and planning cost no daylight. Their forecast counts the letters that are covered now and those on damp stone, unless there's more damp stone than the lichen can cover. The rest of its growth is chance, so it may say more. A plan never scrubs, and chooses only among the first 20 rows, where it takes two seconds at most. `imagine` works on any row.
 
+After its goodbye, the lichen says again the first words that it ever said to you, and you're told their year. It needs the letters for them, as for any reply, so if you've scrubbed some off and they haven't grown back, you're told which it lacks.
+
 ## What's proved
 
 The claims are in src/game.stet, src/speech.stet, src/conversation.stet and src/proofs/. They cover calls that return: indexes and arithmetic that aren't proved safe are checked at run time.
 
-Of every reply that the game works out:
+Of every answer and goodbye that the game works out:
 
 - It uses no letter more often than the lichen covers it.
 - It's never blank: the lichen makes a sound, or lacks at least one letter. The spoken text has all the letters of the wordings or the grunt that were chosen.
@@ -55,8 +57,8 @@ Of the advice that the game works out:
 
 Of tending and waiting:
 
-- Nothing you type changes the inscription once it's carved. The lichen loses a cell only to a line that's read as scrubbing that patch, and a line that's read as neither a chore nor a wait changes nothing.
-- After the inscription, a line with a `?` in it never changes the game or ends it.
+- Nothing you type changes the inscription once it's carved. The lichen loses a cell only to a line that's read as scrubbing that patch, and a line that's read as neither a chore nor a wait changes nothing, except that an answer may become its first words.
+- After the inscription, a line with a `?` in it never ends the game, and changes nothing in it but the first words.
 - Watering wets a patch's open stone, and scrubbing clears and fences it. Each takes one chore and touches no other patch. A chore is refused just when the daylight is gone, it's the last visit, or it would change nothing.
 - In a decade the lichen gains that decade's growth, plus two cells for each watering and one for each cell scrubbed off, as far as there's open stone. That's at least six cells if there's room.
 - Whatever chores you do in a visit, at the next one the patches that you last scrubbed are bare. It covers all that you last watered, or else it took no other stone. After one or two waterings, it always covers them.
@@ -68,9 +70,16 @@ Of the forecasts and plans that the game works out:
 - A plan's waterings are in the first 20 rows, and none is refused. No others that you could still do there, in any order, have a fuller forecast for that topic, or as full a one with fewer waterings.
 - A line that's read as `imagine` or `plan` doesn't end the game or change any of it, including the dice for the lichen's growth.
 
+Of the first words that the game keeps:
+
+- There are none at the start. The first line that's read as a question and answered in words sets them to that answer, with that visit. No other line sets or changes them.
+- Saying them again uses no letter more often than the lichen then covers it. If it covers enough, they're word for word. Otherwise it's silent, and lacks exactly the letters that are missing.
+- A lichen that has at least the letters that it had when it said them can say them again.
+
 ## What's only tested
 
 - **The printed page.** The proofs stop at the reply and the plaque as values, and only count the letters of the spoken text. Generated games are played through main and read back. The picture, "Its letters", the quoted reply, the lacking letters, the advice and where letters lie have to agree with each other and with those values. Pictures with wide glyphs are read back by themselves, at the widths that Unicode gives, which a terminal may not follow.
+- **How the parting is printed:** that the first words come after the goodbye, just as they were first printed, and with the right year. Generated games are read back for this too.
 - **Reading commands,** which includes finding a patch by its name and doing the chore or the wait that was typed.
 - **How a forecast or a plan is printed,** which refusal `imagine` gives, and that a plan takes the earliest of equal patches, in reading order. Plans on small plaques are compared with trying every watering in the real game.
 - **How long a plan takes.** slow/plan_speed.sh checks the two seconds on the slowest game that a search found. It's run by hand.
