@@ -39,21 +39,24 @@ After its goodbye, the lichen says again the first words that it ever said to yo
 
 ## What's proved
 
-The claims are in src/game.stet, src/speech.stet, src/conversation.stet and src/proofs/. They cover calls that return: indexes and arithmetic that aren't proved safe are checked at run time.
+The claims are in src/game.stet, src/speech.stet, src/conversation.stet and src/proofs/. They're about what the game works out, and not how it reads your line or prints the page. They don't rule out a crash: indexes and arithmetic that aren't proved safe are checked at run time.
 
-Of every answer and goodbye that the game works out:
+A *full answer* is all that the lichen would tell if it had the letters, and a *wording* is one of the phrasebook's ways to tell one fact. One reply is *fuller* than another if it tells more facts, or as many with more letters. Any words beat a grunt, all grunts are equal, and a grunt beats silence.
+
+Of every answer and goodbye:
 
 - It uses no letter more often than the lichen covers it.
-- It's never blank: the lichen makes a sound, or lacks at least one letter. The spoken text has all the letters of the wordings or the grunt that were chosen.
-- Its full answer is three facts, on three different subjects of the topic asked. A reply in words is made of whole phrasebook wordings of those facts, and a grunt is one of those for the first fact's feeling.
-- No choice of wordings that the covered letters can spell tells more facts, or as many with more letters. It grunts only when it can spell no wording, and then gives the longest grunt that it can.
-- It's silent only when it can spell neither. The letters that it then lacks are exactly those missing from one wording or grunt, and a lichen that covered them too would not be silent on the same full answer.
+- It's never blank: the lichen makes a sound, or lacks at least one letter.
+- Its full answer is three facts, on three different subjects of the topic asked. A reply in words is made of whole wordings of those facts, and a grunt suits the first fact's feeling. The spoken text has just the letters of those wordings or that grunt.
+- The covered letters can spell no fuller reply. It grunts only when it can spell no wording, and then gives the longest grunt that it can.
+- It's silent only when it can spell no wording and no grunt. The letters that it then lacks are exactly those missing from one wording or grunt, and a lichen that covered them too would not be silent on the same full answer.
 
-Of the advice that the game works out:
+Of the advice on letters that it "will need":
 
-- It goes by the next visit's full answer, less the lichen's size. The last visit and the goodbye have none.
-- It names letters that the lichen will need just when those covered now could spell nothing for that answer. They're exactly the ones missing from one wording or grunt.
-- If at the next visit the lichen covers the letters that it had and any that it was said to need, it isn't silent on that question. For a question about itself, that's so if it then believes that it was last watered, and not scrubbed or untended.
+- It's given just when the letters covered now could spell nothing for the next visit's full answer. It names exactly the letters missing from one wording or grunt.
+- If at the next visit the lichen covers the letters that it had and any that it was said to need, it isn't silent on that question.
+- For a question about the lichen itself, both rules suppose that it then remembers a watering as its last chore. The advice also leaves out its size, so the lichen may turn out to answer without those letters.
+- The last visit and the goodbye have no advice of any kind.
 
 Of tending and waiting:
 
@@ -61,16 +64,16 @@ Of tending and waiting:
 - After the inscription, a line with a `?` in it never ends the game, and changes nothing in it but the first words.
 - Watering wets a patch's open stone, and scrubbing clears and fences it. Each takes one chore and touches no other patch. A chore is refused just when the daylight is gone, it's the last visit, or it would change nothing.
 - In a decade the lichen gains that decade's growth, plus two cells for each watering and one for each cell scrubbed off, as far as there's open stone. That's at least six cells if there's room.
-- Whatever chores you do in a visit, at the next one the patches that you last scrubbed are bare. It covers all that you last watered, or else it took no other stone. After one or two waterings, it always covers them.
+- A patch that you scrub is bare at the next visit. The lichen covers all the patches that you water before it takes any other stone, and it always covers them if you water only once or twice. If a patch gets both chores in a visit, the later one counts.
 
-Of the forecasts and plans that the game works out:
+Of forecasts and plans:
 
-- If you wait with the game as a forecast supposes it, the lichen has the forecast's full answer and at least its letters on your arrival, and its reply is at least as full. Here any words beat a grunt, all grunts are equal, and a grunt beats silence.
-- Imagined waterings are the real chores, done on a copy of the game. They're all accepted just when there's daylight for them, no patch comes twice, and each has a cell that's neither covered nor damp.
+- A forecast never promises too much. If you do just its waterings, wait, and ask on arrival, the lichen has the full answer and the letters that the forecast counted on. Its reply is at least as full, but may be in other words.
+- Imagined waterings add up as real ones do. They're all accepted just when there's daylight for them, no patch comes twice, and each has a cell that's neither covered nor damp.
 - A plan's waterings are in the first 20 rows, and none is refused. No others that you could still do there, in any order, have a fuller forecast for that topic, or as full a one with fewer waterings.
 - A line that's read as `imagine` or `plan` doesn't end the game or change any of it, including the dice for the lichen's growth.
 
-Of the first words that the game keeps:
+Of the first words:
 
 - There are none at the start. The first line that's read as a question and answered in words sets them to that answer, with that visit. No other line sets or changes them.
 - Saying them again uses no letter more often than the lichen then covers it. If it covers enough, they're word for word. Otherwise it's silent, and lacks exactly the letters that are missing.
@@ -81,8 +84,10 @@ Of the first words that the game keeps:
 - **The printed page.** The proofs stop at the reply and the plaque as values, and only count the letters of the spoken text. Generated games are played through main and read back. The picture, "Its letters", the quoted reply, the lacking letters, the advice and where letters lie have to agree with each other and with those values. Pictures with wide glyphs are read back by themselves, at the widths that Unicode gives, which a terminal may not follow.
 - **How the parting is printed:** that the first words come after the goodbye, just as they were first printed, and with the right year. Generated games are read back for this too.
 - **Reading commands,** which includes finding a patch by its name and doing the chore or the wait that was typed.
+- **That a forecast counts the letters on damp stone** whenever the lichen can cover it all. A forecast that left them out would meet the proofs, and a plan is only proved best by its forecast.
 - **How a forecast or a plan is printed,** which refusal `imagine` gives, and that a plan takes the earliest of equal patches, in reading order. Plans on small plaques are compared with trying every watering in the real game.
 - **How long a plan takes.** slow/plan_speed.sh checks the two seconds on the slowest game that a search found. It's run by hand.
 - **What's in the phrasebook, and what the English means.** Each fact has at least twelve wordings. Each wording has to use a telltale of its fact, or deny a rival's, and use none that's at odds with it. A wording that added something false in words that the list doesn't know would still pass. The scenes are checked against their facts in the same way, so far as they show them.
 - **Which letters are called lacking or needed:** that they're the fewest, and that they're on the plaque if they can be.
-- The advice on how to say more, what the lichen believes of its care, its size and your age, carving the inscription, and how the lichen creeps.
+- **The advice that it "could say more".** For a question about the lichen itself, this too supposes a watering and leaves out its size, so gaining those letters may not make the real answer fuller.
+- What the lichen believes of its care, its size and your age, carving the inscription, and how the lichen creeps.
