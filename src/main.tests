@@ -66,6 +66,27 @@ test "a mistyped patch costs nothing, and a fourth chore is refused" with scenar
   expect printed.contains("(0 chores left) It's too dark now to scrub F1.")
 }
 
+test "a typing slip gets the hint for a mistyped patch, and changes nothing" with scenarios {
+  (verb, names) = each(
+    ("scrub", "E1@"),
+    ("scrub", "E1２"),
+    ("scrub", "B2\u{1b}[D3"),
+    ("water", "B2 & C2"),
+    ("imagine", "B1 #"),
+  )
+  expect last_page(["", "{verb} {names}"], seed: 2)
+    == "Name a patch from A1 to F7, as in \"{verb} C1\"."
+  expect last_page(["", "{verb} {names}", "look"], seed: 2) == last_page(["", "look"], seed: 2)
+}
+
+test "a slip costs no daylight, and ordinary punctuation isn't one" with scenarios {
+  expect last_page(["", "scrub E1@", "Scrub patches A1-C1, and E1!"], seed: 2) == """
+    You scrub A1. Nothing will settle there this decade. (2 chores left)
+    You scrub C1. Nothing will settle there this decade. (1 chore left)
+    You scrub E1. The crumbs will take root elsewhere. (0 chores left)
+    """
+}
+
 test "the narrator says what a chore did, or why it wasn't done" with scenarios {
   printed = transcript([
     "Rest",
@@ -107,6 +128,7 @@ test "asking about a chore, a wait or a goodbye doesn't do it" with scenarios {
 test "such a question gets only the hint, at any visit and for any patch" with scenarios {
   waits = "wait\n".repeat(each(0, 9))
   expect last_page(["", waits, each("wait?", "water z9?", "scrub B2?", "quit?")]) == question_hint
+  expect last_page(["", waits, "scrub E1@?"]) == question_hint
 }
 
 test "an inscription can be a question" with scenarios {
@@ -366,7 +388,7 @@ test "a plan needs a topic" with scenarios {
 }
 
 test "there's nothing to forecast at the last visit" with scenarios {
-  typed = each("imagine", "imagine A1?", "imagine Z9", "plan", "plan town")
+  typed = each("imagine", "imagine A1?", "imagine Z9", "imagine A1@", "plan", "plan town")
   expect last_page(["Rest in peace", "wait\n".repeat(9), typed])
     == "There is no next visit to think of."
 }
