@@ -16,6 +16,7 @@
 10. No waterings that I could still do today, in the first 20 rows, have a fuller forecast for that topic than the plan's.
 11. Imagining and planning never change the game, or how the lichen will grow.
 12. What it says again at the parting is, word for word, the first answer in words that I heard, with the right year.
+13. A line with a mistyped patch changes nothing, and no chore touches a patch that I didn't name.
 
 ## Other rules
 - A game lasts one life: ten visits, from 1952 to 2042. Nothing is saved between runs.
@@ -34,6 +35,7 @@
 - A lichen that's scrubbed away or fenced in starts again from a spore.
 - The lichen tells of the last chore that it felt, in this visit or the one before, and is otherwise untended. It feels any watering, but not the scrubbing of bare stone.
 - A chore that would change nothing is refused and costs no daylight. One mistyped patch cancels its whole line.
+- A `water`, `scrub` or `imagine` line may hold only A to Z in either case, 0 to 9, white space of any kind and `, . ; : ! ? -`. Any other character counts as a mistyped patch, even before the first word.
 - A line that begins with water, scrub, imagine, plan, find, look or help is that command, even if a question follows. Patches are named one by one, so "scrub A1-C1" leaves B1 alone.
 - A line that has a `?` anywhere, and would otherwise water, scrub, wait or quit, only gets a hint, even at the last visit or if it names no real patch. Only that character counts, and not ¿ or ？. The inscription is carved whether or not it has one.
 - The last visit has no chores and no advice. Waiting then ends the game, as quitting does at any time, with the lichen's goodbye. The end of input ends it without one.

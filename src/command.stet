@@ -32,9 +32,9 @@ fn read_words(line: Str) -> Command {
     .filter(word => not word.is_empty())
   match words {
     [] => :blank
-    ["water", ..] => :tend(:water, patch_names(words[1..]))
-    ["scrub", ..] => :tend(:scrub, patch_names(words[1..]))
-    ["imagine", ..] => :imagine(patch_names(words[1..]))
+    ["water", ..] => :tend(:water, patch_names(words[1..], line))
+    ["scrub", ..] => :tend(:scrub, patch_names(words[1..], line))
+    ["imagine", ..] => :imagine(patch_names(words[1..], line))
     ["plan", ..] => :plan(topic_of(words[1..]))
     ["find", word] if word.size == 1 => :find(letters.letter_of(word[0]))
     ["find", ..] => :find(none)
@@ -47,8 +47,16 @@ fn read_words(line: Str) -> Command {
   }
 }
 
-fn patch_names(words: [Str]) -> List<Text> {
-  words.filter(word => word is not "and" | "patch" | "patches").map(word => "{word}")
+// A slip anywhere in the line counts as a name that no patch has, so it cancels the line too.
+fn patch_names(words: [Str], line: Str) -> List<Text> {
+  var names = words.filter(word => word is not "and" | "patch" | "patches").map(word => "{word}")
+  if line.chars.first_where(char => is_slip(char)) is some(slip) { names.push("{slip}") }
+  names
+}
+
+fn is_slip(char: Char) -> Bool {
+  not char.is_space()
+    and char is not 'A'..='Z' | 'a'..='z' | '0'..='9' | ',' | '.' | ';' | ':' | '!' | '?' | '-'
 }
 
 // The first topic that matches wins, since any question may have "you" in it.
