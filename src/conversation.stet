@@ -43,6 +43,9 @@ pub fn respond(edit state: Game, line: Str, edit page: Page) -> Outcome {
     }
   }
 
+  // A chore touches only the patches that it names, and one mistyped name cancels it.
+  claim if command.parse(line) is :tend(_, names) { keeps_to_names(old state, state, names) }
+
   // Only waiting passes time, so a watering or a fence lasts until then.
   claim if command.parse(line) is not :wait { state.visit == old state.visit }
 
@@ -128,10 +131,21 @@ pub spec fn is_named(stone: Plaque, names: [Text], at: Int) -> Bool {
   any name in names { stone.patch_named(name) is some(patch) and patch.holds(at) }
 }
 
+pub spec fn keeps_to_names(before: Game, after: Game, names: [Text]) -> Bool {
+  if any name in names { before.plaque.patch_named(name) is none } {
+    identical(after, before)
+  } else {
+    after.plaque.cells.size == before.plaque.cells.size and every at, cell in before.plaque.cells {
+      after.plaque.cells[at].surface == cell.surface or is_named(before.plaque, names, at)
+    }
+  }
+}
+
 fn tend(edit state: Game, chore: Chore, names: [Text], edit page: Page) {
   claim same_inscription(old state.plaque.cells, state.plaque.cells)
   claim state.visit == old state.visit
   claim state.first_words == old state.first_words
+  claim keeps_to_names(old state, state, names)
   claim every at, before in old state.plaque.cells {
     if before.surface is :covered and state.plaque.cells[at].surface is not :covered {
       chore is :scrub and is_named(old state.plaque, names, at)
