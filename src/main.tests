@@ -163,10 +163,44 @@ test "the narrator says where to find what will be needed" with scenarios {
   expect printed.ends_with("The plaque has no Z.")
 }
 
+test "the advice tells a letter that I've watered from those that lie bare" with scenarios {
+  expect last_page(["", "water B1", "weather"], seed: 7) == """
+    You ask about the weather. The lichen strains, but no sound comes. It lacks
+    a G.
+    To answer this in 1962, it will need a G. G is already watered in B1. G lies
+    bare in C4, D5 and F6.
+    """
+}
+
+test "find tells of a watered letter until it's scrubbed or covered" with scenarios {
+  (chores, answer) = each(
+    ("water B1", "G is already watered in B1. G lies bare in C4, D5 and F6."),
+    ("water B1\nscrub B1", "G lies bare in B1, C4, D5 and F6."),
+    ("water B1\nscrub B1\nwater B1\nwait", "G lies bare in C4, D5 and F6."),
+  )
+  expect last_page(["", chores, "find G"], seed: 7) == answer
+}
+
+test "watered patches aren't among the six bare ones, and an empty sentence is left out"
+    with scenarios {
+  (typed, answer) = each(
+    ("find J", "J is already watered in A5."),
+    ("find Q", "Q lies bare in B7."),
+    ("find U", "U is already watered in A5 and C7. U lies bare in C1, B2 and D4."),
+    (
+      "water B1\nfind A",
+      "A is already watered in B1. A lies bare in E2, B3, C3, D4, E4, E5 and\nelsewhere.",
+    ),
+  )
+  expect last_page(["", "water A5 C7", typed], seed: 7) == answer
+}
+
 test "the narrator says when the plaque has too few of a needed letter" with scenarios {
   printed = transcript(["Tom", "wait", "wait", "wait", "scrub c1 d1", "weather"])
   expect printed.contains("It lacks 2 M's. To answer this in 1992,")
   expect printed.ends_with("it will need 2 M's. M lies bare in D1. But the plaque has only 1 M.")
+  expect transcript(["Tom", "wait", "wait", "wait", "scrub c1 d1", "water d1", "weather"])
+    .ends_with("it will need 2 M's. M is already watered in D1. But the plaque has only 1 M.")
 }
 
 test "watering where the narrator says breaks the silence at the next visit" with scenarios {
