@@ -91,24 +91,32 @@ pub fn first_words(pages: [Str]) -> (Text, Text)? {
 pub fn tells_whereabouts(page: Str, name: Str) -> Bool {
   text = prose(page)
   text.contains("{name} lies bare")
+    or text.contains("{name} is already watered")
     or text.contains("has no {name}.")
     or text.contains("covers every {name}.")
 }
 
+// The places that a sentence lists, or no places if the page has no such sentence.
+fn places_after(page: Str, opening: Str) -> List<Text> {
+  named = between(prose(page), opening, ".") else return []
+  named.replace(" and ", ", ").split_text(", ").map(place => "{place}")
+}
+
+fn patches_of(spots: [Spot]) -> List<Text> { Set.of(spots.map(spot => spot.patch)).keys() }
+
 // Checks what the page says of where a letter lies against the picture.
 pub fn expect_whereabouts(page: Str, name: Str, spots: [Spot]) {
   carved = spots.filter(spot => spot.plain() == name)
-  places =
-    Set.of(carved.filter(spot => spot.surface is not :covered).map(spot => spot.patch)).keys()
-  if carved.is_empty() {
-    expect prose(page).contains("The plaque has no {name}.")
-  } else if places.is_empty() {
-    expect prose(page).contains("It already covers every {name}.")
-  } else {
-    named = between(prose(page), "{name} lies bare in ", ".") else panic("{name} has no place")
-    expected: List<Text> = if places.size > 6 { places[..6] + ["elsewhere"] } else { places }
-    expect named.replace(" and ", ", ") == expected.join(", ")
-  }
+  expect prose(page).contains("The plaque has no {name}.") == carved.is_empty()
+  expect prose(page).contains("It already covers every {name}.")
+    == (not carved.is_empty() and carved.all(spot => spot.surface is :covered))
+
+  damp = patches_of(carved.filter(spot => spot.surface is :damp))
+  expect places_after(page, "{name} is already watered in ") == damp
+
+  bare = patches_of(carved.filter(spot => spot.surface is :bare | :scoured))
+  expected: List<Text> = if bare.size > 6 { bare[..6] + ["elsewhere"] } else { bare }
+  expect places_after(page, "{name} lies bare in ") == expected
 }
 
 // A player who's told where a letter lies finds as many as are wanted, or else is warned.
