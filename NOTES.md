@@ -17,6 +17,7 @@
 11. Imagining and planning never change the game, or how the lichen will grow.
 12. What it says again at the parting is, word for word, the first answer in words that I heard, with the right year.
 13. A line with a mistyped patch changes nothing, and no chore touches a patch that I didn't name.
+14. Where the narrator says that a letter lies bare, it's neither covered nor damp, and where it's said to be watered, it's damp.
 
 ## Other rules
 - A game lasts one life: ten visits, from 1952 to 2042. Nothing is saved between runs.
@@ -30,6 +31,7 @@
 - The advice goes by the letters covered now, and the next visit's full answer to the same question. For a question about the lichen, it reckons on a watering and on my age then, and leaves the lichen's size out.
 - If the lichen would be silent then, the advice names the letters that it will need, chosen as lacking letters are. Otherwise it names the fewest that would let one clause grow while the others stay as they are. If the plaque has none that would, there's no advice.
 - The narrator says where the advised letters lie, or that the plaque has none or too few of one. It doesn't say so of letters that are only lacking today.
+- There and in `find`, it first names every patch where the letter is already watered, and then up to six where it lies bare, and "elsewhere" for the rest. Each list is in reading order, and is left out if it's empty. Scrubbed stone counts as bare.
 - It starts on 5 cells, and gains from 6 in the first decade to 21 in the last, whatever the plaque's size. Each watering adds 2, and each cell scrubbed off adds 1.
 - Scrubbing takes letters away at once, while watering shows at the next visit. If a patch gets both, the later chore decides whether it's damp or fenced off.
 - A lichen that's scrubbed away or fenced in starts again from a spore.

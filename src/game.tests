@@ -46,7 +46,7 @@ test "what's scrubbed off grows back elsewhere" (seed: Int) {
 
 test "a watering adds two cells, once" (seed: Int) {
   var watered = new_game(seed), left_alone = new_game(seed)
-  watered.tend(:water, watered.plaque.patches_offering(4)[0])
+  watered.tend(:water, watered.plaque.patches_with(4, [:bare])[0])
   for _ in 0..2 {
     watered.pass_decade()
     left_alone.pass_decade()

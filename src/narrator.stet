@@ -111,12 +111,19 @@ pub fn place_of(stone: Plaque, letter: Letter) -> Text {
   name = letters.capital(letter)
   if stone.carved_letters().counts[letter] == 0 { return "The plaque has no {name}." }
 
-  patches = stone.patches_offering(letter)
-  if patches.is_empty() { return "It already covers every {name}." }
+  var sentences = List<Text>()
+  watered = stone.patches_with(letter, [:damp]).map(patch => patch.name())
+  if not watered.is_empty() {
+    sentences.push("{name} is already watered in {series(watered)}.")
+  }
 
-  var places = patches.first_items(places_named).map(patch => patch.name())
-  if patches.size > places_named { places.push("elsewhere") }
-  "{name} lies bare in {series(places)}."
+  // Scrubbed stone can still be watered, so it counts as bare.
+  bare = stone.patches_with(letter, [:bare, :scoured])
+  var places = bare.first_items(places_named).map(patch => patch.name())
+  if bare.size > places_named { places.push("elsewhere") }
+  if not bare.is_empty() { sentences.push("{name} lies bare in {series(places)}.") }
+
+  if sentences.is_empty() { "It already covers every {name}." } else { sentences.join(" ") }
 }
 
 fn manner(reply: Reply, answer: Answer, covered: Letters) -> Text {

@@ -182,11 +182,11 @@ pub fn Plaque.lichen_size(self) -> Size {
   @cells.count(cell => cell.surface is :covered)
 }
 
-// The patches where the letter is carved and not yet covered.
-pub fn Plaque.patches_offering(self, letter: Letter) -> List<Patch> {
+// The patches where the letter lies on one of those surfaces, in reading order.
+pub fn Plaque.patches_with(self, letter: Letter, surfaces: [Surface]) -> List<Patch> {
   var patches = List<Patch>()
   for at, cell in @cells {
-    if cell.letter == letter and cell.surface is not :covered { patches.push(patch_at(at)) }
+    if cell.letter == letter and surfaces.has(cell.surface) { patches.push(patch_at(at)) }
   }
 
   patches.dedup()

@@ -128,8 +128,8 @@ test "scrubbing takes a patch's letters, and keeps the lichen off it" (seed: u8)
   plaque.scrub(Patch { index: 1 })
   plaque.grow(30, edit rng)
   expect plaque.covered_letters().lacking_for(alphabet) == Letters.in_text("fghij")
-  expect plaque.patches_offering(5) == [Patch { index: 1 }]
-  expect plaque.patches_offering(0).is_empty()
+  expect plaque.patches_with(5, [:scoured]) == [Patch { index: 1 }]
+  expect plaque.patches_with(0, [:bare, :damp, :scoured]).is_empty()
 }
 
 test "no vigor is wasted while there's open stone" (seed: u8, vigor: u8) {
