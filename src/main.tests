@@ -532,6 +532,27 @@ test "long first words are wrapped as any reply is" with scenarios {
     """)
 }
 
+test "a goodbye can go on, but not as a question, and quit has to stand alone" with scenarios {
+  (typed, answer) = each(
+    ("Goodbye, lichen?", question_hint),
+    ("quit stalling", "The lichen knows only the weather, the town and itself. (Or try \"help\".)"),
+    ("Did you say goodbye to the rain", last_page([until_first_words], seed: 2)),
+  )
+  expect last_page([until_first_words, typed], seed: 2) == answer
+}
+
+test "a line that begins with goodbye or bye is the parting" with scenarios {
+  typed = each("Goodbye, lichen", "Goodbye, and thank you", "Goodbye, and mind the rain")
+  expect last_page([until_first_words, typed, "look"], seed: 2)
+    == last_page([until_first_words, "quit"], seed: 2)
+  expect last_page(["", "Bye for now.", "look"]) == """
+    You say goodbye. The lichen manages a wistful noise.
+        "eh."
+
+    You go off down the lane, and leave the plaque to the weather.
+    """
+}
+
 test "without a goodbye, it doesn't say its first words again" with scenarios {
   expect last_page([until_first_words, "goodbye?"], seed: 2) == question_hint
   expect not transcript([until_first_words, "goodbye?"], seed: 2).contains("first words")
