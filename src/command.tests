@@ -76,6 +76,27 @@ test "a question doesn't pass ten years or end the game by accident" {
   expect parse("Goodbye!") == :quit
 }
 
+// Any command or cue might be taken for the meaning of the line.
+const known_words: List<Text> = "water scrub imagine plan find look help wait quit B2".words()
+    .map(word => "{word}")
+  + cues.flat_map(cue => cue.1.words().map(word => "{word}"))
+
+test "a line is a goodbye if that's its first word, whatever follows" (
+  picks: List<u8>,
+  rest: Text,
+) {
+  words = picks.map(pick => known_words[Int(pick) % known_words.size]).join(" ")
+  line = "{each("goodbye", " Bye,", "\"GOODBYE!\"")} {words} {rest}"
+  expect parse(line) == if line.has('?') { Command.question_about_acting } else { Command.quit }
+}
+
+test "no other line of several words ends the game" {
+  word = known_words[each(0..known_words.size)]
+  for line in ["quit {word}", "exit {word}", "{word} goodbye", "{word} bye", "goodbyes {word}"] {
+    expect (line, parse(line) is :quit) == (line, false)
+  }
+}
+
 test "a question mark anywhere holds back a chore, a wait or a goodbye" {
   line = each("water B2", "scrub a1 and z9", "scrub", "next", "wait ten years", "quit", "bye")
   for asked in ["{line}?", "?{line}", "{line.replace(" ", " ? ")} ?!"] {
