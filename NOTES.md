@@ -39,6 +39,7 @@
 - A chore that would change nothing is refused and costs no daylight. One mistyped patch cancels its whole line.
 - A `water`, `scrub` or `imagine` line may hold only A to Z in either case, 0 to 9, white space of any kind and `, . ; : ! ? -`. Any other character counts as a mistyped patch, even before the first word.
 - A line that begins with water, scrub, imagine, plan, find, look or help is that command, even if a question follows. Patches are named one by one, so "scrub A1-C1" leaves B1 alone.
+- A line whose first word is goodbye or bye is a goodbye, whatever follows, as in "Bye-bye, lichen". `quit` and `exit` have to stand alone.
 - A line that has a `?` anywhere, and would otherwise water, scrub, wait or quit, only gets a hint, even at the last visit or if it names no real patch. Only that character counts, and not ¿ or ？. The inscription is carved whether or not it has one.
 - The last visit has no chores and no advice. Waiting then ends the game, as quitting does at any time, with the lichen's goodbye. The end of input ends it without one.
 - A question's topic is found by cue words, which include the name of each subject that the narrator says it speaks of. One that touches several topics is about the weather first, then the town, then the lichen.

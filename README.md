@@ -25,7 +25,8 @@ Type an inscription on one line, or press Enter for the usual one. Then:
 | `plan weather` | find the waterings that would do the most for one question |
 | `find S` | see where a letter lies bare, and where you've already watered it |
 | `wait` | come back in ten years |
-| `look`, `help`, `quit` | see the plaque, read the rules, say goodbye |
+| `look`, `help` | see the plaque, read the rules |
+| `quit`, `Goodbye, lichen` | say goodbye |
 
 A question's topic is found by cue words, such as "cloudy" or "mill". One with "you" and no other cue is taken to be about the lichen, even "Do you think it will hail?"
 

@@ -42,7 +42,7 @@ fn read_words(line: Str) -> Command {
     ["help", ..] => :help
     // These can't be undone, so a question that begins with "wait" mustn't count.
     ["wait" | "next"] | ["wait", "a", "decade"] | ["wait", "ten" | "10", "years"] => :wait
-    ["quit" | "exit" | "bye" | "goodbye"] => :quit
+    ["quit" | "exit"] | ["bye" | "goodbye", ..] => :quit
     else => if topic_of(words) is some(topic) { :ask(topic) } else { :unknown }
   }
 }
