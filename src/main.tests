@@ -47,6 +47,26 @@ test "a letter with a stroke counts as its plain one, and keeps its stroke" with
   )
 }
 
+const accented_inscription = "Zoë Éluard of Łódź, who ran the mill"
+
+test "find takes an accented or styled letter as its plain one" with scenarios {
+  (typed, answer) = each(
+    ("É", "E lies bare in A1, B1 and C2."),
+    ("é?", "E lies bare in A1, B1 and C2."),
+    ("e\u{301}", "E lies bare in A1, B1 and C2."),
+    ("ł", "L lies bare in B1, D1 and D2."),
+    ("Ø", "O lies bare in A1, C1, D1 and E1."),
+    ("Ｒ", "R lies bare in F1."),
+    ("ñ", "N lies bare in F1."),
+  )
+  expect last_page([accented_inscription, "find {typed}"]) == answer
+}
+
+test "find gives the hint for what isn't carved as one plain letter" with scenarios {
+  expect last_page([accented_inscription, "find {each("ß", "Æ", "Ŧ")}"])
+    == "Name one letter, as in \"find S\"."
+}
+
 test "a lichen with few letters grunts, or the narrator says what it lacks" with scenarios {
   printed = transcript(["m".repeat(30), "weather", "wait", "wait", "wait", "weather"])
   expect printed.contains("no sound comes. It lacks a D and an I.")
