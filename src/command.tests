@@ -69,6 +69,30 @@ test "find takes one letter" {
   expect parse(each("find", "find 7", "find cat", "find a b")) == :find(none)
 }
 
+// The letter on a plaque with just that inscription, if it takes up one cell.
+fn lone_letter(inscription: Str) -> Letter? {
+  carved = (try Plaque.carve(inscription)).cells.filter(cell => cell.glyph != " ")
+  if carved.size == 1 { carved[0].letter } else { none }
+}
+
+// These blocks have the accented and styled letters, and the signs that stand for letters.
+test "find takes a character just as the plaque does" {
+  (first, end) = each((0, 0x3400), (0xa700, 0xa800), (0xfb00, 0x10000), (0x1cc00, 0x1f200))
+  for code in first..end {
+    char = Char.of(u32(code)) else panic("none of these is a surrogate")
+    expect (code, parse("find {char}")) == (code, :find(lone_letter("{char}")))
+  }
+}
+
+test "a letter can have any marks on it, and punctuation around it" {
+  letter = each("e", "É", "ǿ", "İ", "Ｒ", "Ⓐ", "ⅴ", "𝐞")
+  marked = letter + each("", "\u{301}", "\u{323}\u{304}", "\u{fe0f}")
+  (before, after) = each(("find ", ""), ("FIND: ", "?"), ("Find “", "”."))
+  expect lone_letter(marked) is not none
+  expect parse(before + marked + after) == :find(lone_letter(marked))
+  expect parse("{before}{marked}{each("", " ")}{letter}{after}") == :find(none)
+}
+
 test "a question doesn't pass ten years or end the game by accident" {
   expect parse("Wait, is it raining?") == :ask(:weather)
   expect parse("quit the mill, did they?") == :ask(:town)
