@@ -24,6 +24,7 @@
 - A full answer tells three facts. The reply that tells more of them is fuller, and between two that tell as many, the one with more letters.
 - An inscription is carved in capitals, 30 cells to a row, and can be any length. It needs a letter from A to Z, or it's asked for again.
 - An accented letter counts as its plain one. So do Ø, Ł, Đ and Ħ, in either case, which keep their strokes in the picture and draw the lichen as any letter does. A styled letter, or a sign that stands for letters, such as ﬆ, Ⅳ or ™, is carved as those letters. Digits, fractions, punctuation, other scripts, rarer stroked letters such as Ŧ, Ǥ and Ƶ, and letters of their own such as Æ, Þ and Ð (eth) are carved as they were typed but give no letter, and control characters are dropped.
+- `find` takes whatever would be carved as one cell that gives a letter, such as é, Ø, Ｒ or Ⓐ, as that plain letter. The rest, such as ß, Æ and Ŧ, get the hint.
 - A cell is two columns wide in the picture. If a glyph fills it, its lichen, water or scrubbing is drawn on a line beneath, and a glyph that's wider carries on in the next cell.
 - Spaces and punctuation in a reply cost nothing.
 - The lichen grunts only when it can spell no words, and then gives the longest grunt that it can.

@@ -2,6 +2,7 @@
 import unicode
 import ./game { Chore, Topic }
 import ./letters { Letter }
+import ./plaque
 
 pub type Command =
   | ask(Topic)
@@ -27,17 +28,14 @@ pub fn parse(line: Str) -> Command {
 
 fn read_words(line: Str) -> Command {
   lowered = unicode.lower(line)
-  words = unicode
-    .split_where(lowered, char => not (unicode.is_letter(char) or char.is_digit()))
-    .filter(word => not word.is_empty())
+  words = words_in(lowered, char => is_letter_or_digit(char))
   match words {
     [] => :blank
     ["water", ..] => :tend(:water, patch_names(words[1..], line))
     ["scrub", ..] => :tend(:scrub, patch_names(words[1..], line))
     ["imagine", ..] => :imagine(patch_names(words[1..], line))
     ["plan", ..] => :plan(topic_of(words[1..]))
-    ["find", word] if word.size == 1 => :find(letters.letter_of(word[0]))
-    ["find", ..] => :find(none)
+    ["find", ..] => :find(letter_sought(line))
     ["look", ..] | ["letters"] => :look
     ["help", ..] => :help
     // These can't be undone, so a question that begins with "wait" mustn't count.
@@ -45,6 +43,20 @@ fn read_words(line: Str) -> Command {
     ["quit" | "exit"] | ["bye" | "goodbye", ..] => :quit
     else => if topic_of(words) is some(topic) { :ask(topic) } else { :unknown }
   }
+}
+
+fn words_in(line: Str, is_in_word: fn(Char) -> Bool) -> List<Str> {
+  unicode.split_where(line, char => not is_in_word(char)).filter(word => not word.is_empty())
+}
+
+fn is_letter_or_digit(char: Char) -> Bool { unicode.is_letter(char) or char.is_digit() }
+
+// Unicode doesn't call a sign such as Ⓐ or Ⅴ a letter, but it's carved as one.
+fn letter_sought(line: Str) -> Letter? {
+  words =
+    words_in(line, char => is_letter_or_digit(char) or plaque.carved_letter("{char}") is not none)
+  [_, word] = words else return none
+  plaque.carved_letter(word)
 }
 
 // A slip anywhere in the line counts as a name that no patch has, so it cancels the line too.

@@ -40,6 +40,13 @@ pub fn Plaque.carve(inscription: Str) -> Plaque? {
   Plaque { cells }
 }
 
+// The letter that the text would give, if it would be carved as just one cell.
+pub fn carved_letter(text: Str) -> Letter? {
+  words = carved_words(text)
+  [[cell]] = words else return none
+  cell.letter
+}
+
 fn carved_words(inscription: Str) -> List<List<Cell>> {
   var visible = ""
   for char in inscription.chars {
