@@ -1,7 +1,7 @@
 # Notes
 
 ## Open questions about the spec
-- What should the parting do if I've scrubbed off letters that its first words need? The ticket has it say them at every goodbye, but they're a reply, so that would break rule 1, and shortening them would break rule 12. For now it doesn't say them, and the narrator gives their year and the letters that it lacks. If they should be free of rule 1, as a forecast is, that rule and SPEC.md need an exception.
+None.
 
 ## Rules that must always hold
 1. No reply uses a letter more often than the lichen covers it. A forecast is the narrator's, and may use letters that aren't covered yet.
@@ -15,7 +15,7 @@
 9. If I do just the waterings behind a forecast, none is refused, and when I wait and ask on arrival, the reply is at least as full as the forecast.
 10. No waterings that I could still do today, in the first 20 rows, have a fuller forecast for that topic than the plan's.
 11. Imagining and planning never change the game, or how the lichen will grow.
-12. What it says again at the parting is, word for word, the first answer in words that I heard, with the right year.
+12. What it says again at the parting is, word for word, the first answer in words that I heard, with the right year. Rule 1 has no exception, so it says that answer whole or not at all. If I've scrubbed off letters that it needs, the narrator names what it lacks.
 13. A line with a mistyped patch changes nothing, and no chore touches a patch that I didn't name.
 14. Where the narrator says that a letter lies bare, it's neither covered nor damp, and where it's said to be watered, it's damp.
 

@@ -24,7 +24,7 @@ Type an inscription on one line, or press Enter for the usual one. Then:
 | `imagine B1 D2` | hear what it would be sure to say at the next visit if you watered those patches, or with none named, as things stand |
 | `plan weather` | find the waterings that would do the most for one question |
 | `find S` | see where a letter lies bare, and where you've already watered it |
-| `wait` | come back in ten years |
+| `wait`, or `next` | come back in ten years |
 | `look`, `help` | see the plaque, read the rules |
 | `quit`, `Goodbye, lichen` | say goodbye |
 

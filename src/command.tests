@@ -96,7 +96,7 @@ test "a letter can have any marks on it, and punctuation around it" {
 test "a question doesn't pass ten years or end the game by accident" {
   expect parse("Wait, is it raining?") == :ask(:weather)
   expect parse("quit the mill, did they?") == :ask(:town)
-  expect parse(each("wait", "Wait ten years.")) == :wait
+  expect parse(each("wait", "next", "Next!", "Wait ten years.")) == :wait
   expect parse("Goodbye!") == :quit
 }
 
