@@ -28,3 +28,13 @@ for waits in 0 1 2 3 4 5 6 7 8; do
       || { echo "plan $topic was too slow after $waits waits"; exit 1; }
   done
 done
+
+# Here the lichen covers plenty of letters, and no watering adds one that it can use.
+{ printf %s aaaaaaaaaaaxbxxxxxxxxxxxxxxxxxcccdddxdeeeeexxxxxxxxxxxxxxxxxeeeffghhhhhxxxxxxxxxxxxxxxxxxx \
+    hhhhhhhhhhhxxxxxxxxxxxxxxxxxxxhixkklllllnxxxxxxxxxxxxxxxxxxxnooooppppxprxxxxxxxxxxxxxxxxxx \
+    rrsssssssxtxxxxxxxxxxxxxxxxxxxttttxuvxxxxxxxxxxxxxxxxxxxxxxxvwwwwxwxxxxxxxxxxxxxxxxxxxxxxx \
+    wwxwxxyxxxxxxxxxxxxxxxxxxxxxxxxyxyyyy
+  printf '%293s\n' '' | tr ' ' x; yes wait | head -n 8; echo 'plan town'
+} | timeout 2 tmp/main --seed 2 \
+  | grep -qF 'The town: "leafy. folk take root here now. the dead sleep at last."' \
+  || { echo "plan town was too slow, or wrong, with no useful letter to water"; exit 1; }
