@@ -4,7 +4,7 @@ part proofs/planning
 import ./forecast { Outlook, Watering }
 import ./game { Game, Topic }
 import ./plaque { Patch }
-import ./sieve
+import ./sieve { Sieve }
 
 const rows_planned = 20
 
@@ -32,6 +32,7 @@ pub fn best_plan(state: Game, topic: Topic) -> Plan {
 
   outlook = Outlook.of(state)
   options = possible_waterings(state)
+  var sieve = Sieve.new(outlook.full_answer(topic))
   var best = Plan { waterings: [], fullness: outlook.reply(topic).fullness() }
   for count in 1..state.chores_left + 1 {
     invariant best.waterings.size < count and is_choice(best.waterings, options)
@@ -42,7 +43,8 @@ pub fn best_plan(state: Game, topic: Topic) -> Plan {
       }
     }
 
-    best = fullest_plan(outlook, topic, options, count, to_beat: best.fullness) else continue
+    best =
+      fullest_plan(edit sieve, outlook, topic, options, count, to_beat: best.fullness) else continue
   }
 
   best
@@ -74,6 +76,7 @@ fn possible_waterings(state: Game) -> List<Watering> {
 // Tries every choice of exactly `count` options, and returns the earliest of the fullest. Returns
 // none if no forecast is fuller than `to_beat`.
 fn fullest_plan(
+  edit sieve: Sieve,
   outlook: Outlook,
   topic: Topic,
   options: [Watering],
@@ -109,7 +112,7 @@ fn fullest_plan(
 
     leading = best?.fullness else to_beat
     next = outlook.plus(first)
-    found = fullest_plan(next, topic, options[at + 1..], count - 1, leading)
+    found = fullest_plan(edit sieve, next, topic, options[at + 1..], count - 1, leading)
     spec limit = found?.fullness else leading
     prove every rival: [Watering] {
       if rival.size == count and is_choice(rival, options[at..]) {

@@ -4,12 +4,10 @@ part proofs/sieving
 
 import ./facts { Fact, Feeling }
 import ./letters { Letters, occurrences }
+import ./openings { Counts, Index, Opening }
 import ./phrasebook
 import ./search
 import ./speech { Answer }
-
-// A count for each letter, padded to fill a vector. No lichen grows to more than 177 cells.
-type Counts = [u8; 32]
 
 // A way to say something, whose letters the build has already counted.
 type Way { text: Text, counts: Counts, fullness: Size }
@@ -72,7 +70,42 @@ fn ways_to_grunt(feeling: Feeling) -> [Way] {
   grunts_by_feeling[Int(feeling)].ways
 }
 
-pub fn might_beat(answer: Answer, covered: Letters, to_beat: Int) -> Bool {
+// On some plaques, nearly every opening would have to be tried with every way to tell the last
+// fact. With an index of the openings, each of those ways takes one lookup, whatever the stock is.
+pub type Sieve { earlier_facts: List<Fact>, index: Index }
+  claim every rival: [Text] {
+    if tells_each(rival, @earlier_facts) {
+      any opening: Opening { @index.has(opening) and stands_for(opening, rival) }
+    }
+  }
+
+pub fn Sieve.new(answer: Answer) -> Sieve {
+  claim result.earlier_facts == answer[..answer.size - 1]
+
+  earlier_facts = answer[..answer.size - 1]
+  Sieve { earlier_facts, index: Index.of(openings_of(earlier_facts)) }
+}
+
+fn openings_of(told: [Fact]) -> List<Opening> {
+  claim has_every_opening(result, told)
+
+  last = told.last() else return [Opening {}]
+  starts = openings_of(told[..told.size - 1])
+  ways = ways_to_tell(last)
+  openings = starts.flat_map(start => ways.map(way => followed_by(start, way)))
+  proof joining_misses_none(openings, starts, ways, told)
+  openings
+}
+
+fn followed_by(start: Opening, way: Way) -> Opening {
+  claim is_joined(result, start, way)
+
+  var counts = start.counts
+  for at in 0..32 { counts[at] += way.counts[at] }
+  Opening { counts, fullness: start.fullness + way.fullness }
+}
+
+pub fn Sieve.might_beat(edit self, answer: Answer, covered: Letters, to_beat: Int) -> Bool {
   claim result or speech.is_capped(answer, covered, to_beat)
 
   stock = packed(covered)
@@ -81,64 +114,40 @@ pub fn might_beat(answer: Answer, covered: Letters, to_beat: Int) -> Bool {
     if grunts.any(grunt => has_all(stock, grunt.counts)) { return true }
   }
 
+  // A watering can change what the lichen has to say of itself.
+  if @earlier_facts != answer[..answer.size - 1] { self = Sieve.new(answer) }
+
   // Saying nothing is always possible, so a limit is never below 0.
   spec nothing = List.filled(answer.size, "")
   prove is_spelled(nothing, answer, stock) and search.total_fullness(nothing) == 0
-  words_might_beat(answer, stock, to_beat)
+  @words_might_beat(answer, stock, to_beat)
 }
 
-simd fn words_might_beat(told: [Fact], stock: Counts, to_beat: Int) -> Bool {
-  claim result or is_limit(to_beat, told, stock)
+simd fn Sieve.words_might_beat(self, answer: Answer, stock: Counts, to_beat: Int) -> Bool {
+  proved require @earlier_facts == answer[..answer.size - 1]
 
-  last = told.last() else return to_beat < 0
-  earlier = told[..told.size - 1]
-  ceiling = fullest_apart(earlier, stock)
-  ways = ways_to_tell(last)
+  claim result or is_limit(to_beat, answer, stock)
+
+  ceiling = @fullest_opening(stock)
+  ways = ways_to_tell(answer[answer.size - 1])
   for at, way in ways {
-    invariant every tried in ways[..at] { cannot_win(tried, earlier, stock, to_beat) }
+    invariant every tried in ways[..at] { cannot_win(tried, @earlier_facts, stock, to_beat) }
 
     if ceiling + way.fullness <= to_beat { break }
     if has_all(stock, way.counts)
-        and words_might_beat(earlier, minus(stock, way.counts), to_beat - way.fullness) {
+        and @fullest_opening(minus(stock, way.counts)) + way.fullness > to_beat {
       return true
     }
   }
 
-  proof no_last_way_wins(ways, told, stock, to_beat)
+  proof no_last_way_wins(ways, answer, stock, to_beat)
   false
 }
 
-// The facts can't do better together than each would with the whole stock to itself.
-inline fn fullest_apart(told: [Fact], stock: Counts) -> Int {
-  claim is_limit(result, told, stock)
+inline fn Sieve.fullest_opening(self, stock: Counts) -> Size {
+  claim is_limit(result, @earlier_facts, stock)
 
-  var total = 0
-  for at, fact in told {
-    fullest = fullest_alone(fact, stock)
-    proof limits_add_up(total, fullest, told[..at + 1], stock)
-    total += fullest
-  }
-
-  total
-}
-
-inline fn fullest_alone(fact: Fact, stock: Counts) -> Size {
-  claim is_lone_limit(result, fact, stock)
-
-  ways = ways_to_tell(fact)
-  for at, way in ways {
-    invariant every tried in ways[..at] { not fits(tried.counts, stock) }
-
-    if has_all(stock, way.counts) {
-      prove every rival in ways {
-        if fits(rival.counts, stock) { rival.fullness <= way.fullness }
-      }
-
-      return way.fullness
-    }
-  }
-
-  panic("saying nothing takes no letters")
+  @index.fullest(stock)
 }
 
 fn packed(stock: Letters) -> Counts {
@@ -151,7 +160,7 @@ fn packed(stock: Letters) -> Counts {
   counts
 }
 
-// A plan spends most of its time here. With a bit for each letter, it's one vector compare.
+// With a bit for each letter, it's one vector compare.
 inline fn has_all(stock: Counts, wanted: Counts) -> Bool {
   claim if fits(wanted, stock) { result }
 

@@ -21,13 +21,24 @@ spec fn tells_each(clauses: [Text], told: [Fact]) -> Bool {
   clauses.size == told.size and every at, clause in clauses { tells(clause, told[at]) }
 }
 
-spec fn is_lone_limit(limit: Int, fact: Fact, stock: Counts) -> Bool {
-  every text: Text {
-    if tells(text, fact)
-        and every letter in 0..26 { occurrences(text.bytes, letter) <= stock[letter] } {
-      search.fullness(text) <= limit
-    }
+spec fn stands_for(opening: Opening, clauses: [Text]) -> Bool {
+  opening.fullness == search.total_fullness(clauses)
+    and every letter in 0..26 { opening.counts[letter] == search.total_uses(clauses, letter) }
+}
+
+spec fn has_opening(openings: [Opening], clauses: [Text]) -> Bool {
+  any opening in openings { stands_for(opening, clauses) }
+}
+
+spec fn has_every_opening(openings: [Opening], told: [Fact]) -> Bool {
+  every rival: [Text] {
+    if tells_each(rival, told) { has_opening(openings, rival) }
   }
+}
+
+spec fn is_joined(opening: Opening, start: Opening, way: Way) -> Bool {
+  opening.fullness == start.fullness + way.fullness
+    and every at in 0..32 { opening.counts[at] == start.counts[at] + way.counts[at] }
 }
 
 spec fn is_spelled(clauses: [Text], told: [Fact], stock: Counts) -> Bool {
@@ -53,17 +64,31 @@ spec fn cannot_win(last: Way, earlier: [Fact], stock: Counts, to_beat: Int) -> B
   }
 }
 
-proof fn limits_add_up(of_earlier: Int, of_last: Int, told: [Fact], stock: Counts) {
-  require told.size > 0
-  require is_limit(of_earlier, told[..told.size - 1], stock)
-  require is_lone_limit(of_last, told[told.size - 1], stock)
+proof fn joining_misses_none(joined: [Opening], starts: [Opening], ways: [Way], told: [Fact]) {
+  require told.size > 0, has_every_opening(starts, told[..told.size - 1])
+  require every text: Text {
+    if tells(text, told[told.size - 1]) { has_way(ways, text) }
+  }
 
-  claim is_limit(of_earlier + of_last, told, stock)
+  require every start in starts {
+    every way in ways {
+      any opening in joined { is_joined(opening, start, way) }
+    }
+  }
 
+  claim has_every_opening(joined, told)
+
+  spec last = told.size - 1
   prove every rival: [Text] {
-    if is_spelled(rival, told, stock) { search.total_fullness(rival) <= of_earlier + of_last }
+    if tells_each(rival, told) { has_opening(joined, rival) }
   } by {
-    search.split_at_last(rival)
+    prove has_opening(starts, rival[..last]) and has_way(ways, rival[last])
+    if starts.first_where(one => stands_for(one, rival[..last])) is some(start)
+        and ways.first_where(one => one.text == rival[last]) is some(way)
+        and joined.first_where(one => is_joined(one, start, way)) is some(opening) {
+      search.split_at_last(rival)
+      prove stands_for(opening, rival)
+    }
   }
 }
 
