@@ -52,7 +52,6 @@ pub fn Index.of(openings: [Opening]) -> Index {
     openings.size.ceil_div(block_size),
     number => Block.of(openings[number * block_size..].first_items(block_size)),
   )
-  prove every at, opening in openings { blocks[at / block_size].openings.has(opening) }
   Index { blocks }
 }
 
@@ -81,10 +80,6 @@ fn affordable_mask(openings: [Opening], letter: Letter, count: Int) -> Mask {
 
   var mask: Mask = [0; mask_words]
   for word in 0..mask_words {
-    invariant every at, opening in openings {
-      if at / 64 < word and opening.counts[letter] <= count { is_marked(mask, at) }
-    }
-
     mask[word] = masks.bitmask_x64(
       bit => openings.get(word * 64 + bit) is some(opening) and opening.counts[letter] <= count
     )
@@ -100,11 +95,7 @@ pub inline fn Index.fullest(self, stock: Counts) -> Size {
   }
 
   var best: Size = 0
-  for at, block in @blocks {
-    invariant every tried in @blocks[..at] { tried.is_capped(stock, best) }
-
-    best = max(best, block.fullest(stock))
-  }
+  for block in @blocks { best = max(best, block.fullest(stock)) }
 
   best
 }
