@@ -1,7 +1,7 @@
 # Notes
 
 ## Open questions about the spec
-None.
+- Do a plan's two seconds have to hold for an inscription of over 20 MB? An inscription has no limit, and a plan reads and copies the whole plaque, at about 0.1 s for each MB. At that size a visit already takes 7 s to appear, so I've left it. Either a limit on the inscription or a running count of the plaque's letters would settle it.
 
 ## Rules that must always hold
 1. No reply uses a letter more often than the lichen covers it. A forecast is the narrator's, and may use letters that aren't covered yet.
@@ -13,7 +13,7 @@ None.
 7. If at the next visit the lichen covers the letters that it had and those I was told it would need, it isn't silent on that question. For a question about itself, this holds when the last chore that it felt was a watering, and it still remembers it.
 8. A line with a question mark never ends the game, and changes nothing in it, except that the answer may be remembered as the lichen's first words.
 9. If I do just the waterings behind a forecast, none is refused, and when I wait and ask on arrival, the reply is at least as full as the forecast.
-10. No waterings that I could still do today, in the first 20 rows, have a fuller forecast for that topic than the plan's.
+10. No waterings that I could still do today, in the first 20 rows, have a fuller forecast for that topic than the plan's, and the plan comes within two seconds.
 11. Imagining and planning never change the game, or how the lichen will grow.
 12. What it says again at the parting is, word for word, the first answer in words that I heard, with the right year. Rule 1 has no exception, so it says that answer whole or not at all. If I've scrubbed off letters that it needs, the narrator names what it lacks.
 13. A line with a mistyped patch changes nothing, and no chore touches a patch that I didn't name.

@@ -30,11 +30,11 @@ Type an inscription on one line, or press Enter for the usual one. Then:
 
 A question's topic is found by cue words, such as "cloudy" or "mill". One with "you" and no other cue is taken to be about the lichen, even "Do you think it will hail?"
 
-Each visit has daylight to water or scrub three patches. A chore, a wait or a goodbye with a question mark in it isn't carried out.
+Each visit has daylight to water or scrub three patches. A chore, a wait or a goodbye with a question mark in it isn't carried out. Nor is a chore with a mistyped patch, or a stray character such as `@` or an arrow key.
 
 New letters only arrive with the next visit, so after a reply the narrator names those that the lichen will need to answer the same question then, or that would let it say more. Advice on a question about the lichen itself reckons on your watering it in that visit.
 
-Imagining and planning cost no daylight. Their forecast counts the letters that are covered now and those on damp stone, unless there's more damp stone than the lichen can cover. The rest of its growth is chance, so it may say more. A plan never scrubs, and chooses only among the first 20 rows, where it takes two seconds at most. `imagine` works on any row.
+Imagining and planning cost no daylight. Their forecast counts the letters that are covered now and those on damp stone, unless there's more damp stone than the lichen can cover. The rest of its growth is chance, so it may say more. A plan never scrubs, and chooses only among the first 20 rows. It takes two seconds at most, unless the inscription runs to tens of megabytes. `imagine` works on any row.
 
 After its goodbye, the lichen says again the first words that it ever said to you, and you're told their year. It needs the letters for them, as for any reply, so if you've scrubbed some off and they haven't grown back, you're told which it lacks.
 
@@ -62,6 +62,7 @@ Of the advice on letters that it "will need":
 Of tending and waiting:
 
 - Nothing you type changes the inscription once it's carved. The lichen loses a cell only to a line that's read as scrubbing that patch, and a line that's read as neither a chore nor a wait changes nothing, except that an answer may become its first words.
+- A line that's read as a chore changes no patch but those that it's read as naming. If one of its names isn't a patch, it changes nothing at all.
 - After the inscription, a line with a `?` in it never ends the game, and changes nothing in it but the first words.
 - Watering wets a patch's open stone, and scrubbing clears and fences it. Each takes one chore and touches no other patch. A chore is refused just when the daylight is gone, it's the last visit, or it would change nothing.
 - In a decade the lichen gains that decade's growth, plus two cells for each watering and one for each cell scrubbed off, as far as there's open stone. That's at least six cells if there's room.
@@ -82,12 +83,12 @@ Of the first words:
 
 ## What's only tested
 
-- **The printed page.** The proofs stop at the reply and the plaque as values, and only count the letters of the spoken text. Generated games are played through main and read back. The picture, "Its letters", the quoted reply, the lacking letters, the advice and where letters lie have to agree with each other and with those values. Pictures with wide glyphs are read back by themselves, at the widths that Unicode gives, which a terminal may not follow.
+- **The printed page.** The proofs stop at the reply and the plaque as values, and only count the letters of the spoken text. Generated games are played through main and read back. The picture, "Its letters", the quoted reply, the lacking letters, the advice, and where letters lie bare or are watered have to agree with each other and with those values. Pictures with wide glyphs are read back by themselves, at the widths that Unicode gives, which a terminal may not follow.
 - **How the parting is printed:** that the first words come after the goodbye, just as they were first printed, and with the right year. Generated games are read back for this too.
-- **Reading commands,** which includes finding a patch by its name and doing the chore or the wait that was typed.
+- **Reading commands,** which includes finding a patch by its name, noticing a stray character, taking `find`'s letter as the plaque would, and doing the chore or the wait that was typed.
 - **That a forecast counts the letters on damp stone** whenever the lichen can cover it all. A forecast that left them out would meet the proofs, and a plan is only proved best by its forecast.
 - **How a forecast or a plan is printed,** which refusal `imagine` gives, and that a plan takes the earliest of equal patches, in reading order. Plans on small plaques are compared with trying every watering in the real game.
-- **How long a plan takes.** slow/plan_speed.sh checks the two seconds on the slowest game that a search found. It's run by hand.
+- **How long a plan takes.** slow/plan_speed.sh checks the two seconds on two hard inscriptions, and slow/plan_search.sh searches for one that takes longer. Both are run by hand.
 - **What's in the phrasebook, and what the English means.** Each fact has at least twelve wordings. Each wording has to use a telltale of its fact, or deny a rival's, and use none that's at odds with it. A wording that added something false in words that the list doesn't know would still pass. The scenes are checked against their facts in the same way, so far as they show them.
 - **Which letters are called lacking or needed:** that they're the fewest, and that they're on the plaque if they can be.
 - **The advice that it "could say more".** For a question about the lichen itself, this too supposes a watering and leaves out its size, so gaining those letters may not make the real answer fuller.

@@ -4,7 +4,7 @@
 set -eu
 stet build
 
-# This is the slowest game that a search found. Its 20 rows are solid letters, a few of them scarce.
+# These 20 rows are solid letters, a few of them scarce.
 inscription=$(tr -d '\n' <<END
 pmuktmemfeogknyclhmmwsmabpbodcsclvcterytvvsivvdsomdvgifawsomcthowtkbsmkufkvtkdfwbiksnuosysyapdwsfsol
 nmolcaneufrskfistcpegptkmsdmsubeaaudtempseimmluommliebfbwnaidiedwartuieiptapntmatssctwkwpvleogmmshhs
