@@ -1,8 +1,5 @@
 # Notes
 
-## Open questions about the spec
-- Do a plan's two seconds have to hold for an inscription of over 20 MB? An inscription has no limit, and a plan reads and copies the whole plaque, at about 0.1 s for each MB. At that size a visit already takes 7 s to appear, so I've left it. Either a limit on the inscription or a running count of the plaque's letters would settle it.
-
 ## Rules that must always hold
 1. No reply uses a letter more often than the lichen covers it. A forecast is the narrator's, and may use letters that aren't covered yet.
 2. A shortened answer never contradicts the full one it stands for.
@@ -13,7 +10,7 @@
 7. If at the next visit the lichen covers the letters that it had and those I was told it would need, it isn't silent on that question. For a question about itself, this holds when the last chore that it felt was a watering, and it still remembers it.
 8. A line with a question mark never ends the game, and changes nothing in it, except that the answer may be remembered as the lichen's first words.
 9. If I do just the waterings behind a forecast, none is refused, and when I wait and ask on arrival, the reply is at least as full as the forecast.
-10. No waterings that I could still do today, in the first 20 rows, have a fuller forecast for that topic than the plan's, and the plan comes within two seconds.
+10. No waterings that I could still do today, in the first 20 rows, have a fuller forecast for that topic than the plan's. An inscription has no limit, and the plan comes within two seconds for one of up to 10 MB.
 11. Imagining and planning never change the game, or how the lichen will grow.
 12. What it says again at the parting is, word for word, the first answer in words that I heard, with the right year. Rule 1 has no exception, so it says that answer whole or not at all. If I've scrubbed off letters that it needs, the narrator names what it lacks.
 13. A line with a mistyped patch changes nothing, and no chore touches a patch that I didn't name.
@@ -28,7 +25,7 @@
 - A cell is two columns wide in the picture. If a glyph fills it, its lichen, water or scrubbing is drawn on a line beneath, and a glyph that's wider carries on in the next cell.
 - Spaces and punctuation in a reply cost nothing.
 - The lichen grunts only when it can spell no words, and then gives the longest grunt that it can.
-- The letters that are called lacking are the fewest that would do, preferring ones that the plaque has.
+- The letters that are called lacking are for the wording or grunt that needs the fewest letters that the plaque hasn't got, and among those, the fewest that the lichen doesn't cover.
 - The advice goes by the letters covered now, and the next visit's full answer to the same question. For a question about the lichen, it reckons on a watering and on my age then, and leaves the lichen's size out.
 - If the lichen would be silent then, the advice names the letters that it will need, chosen as lacking letters are. Otherwise it names the fewest that would let one clause grow while the others stay as they are. If the plaque has none that would, there's no advice.
 - The narrator says where the advised letters lie, or that the plaque has none or too few of one. It doesn't say so of letters that are only lacking today.

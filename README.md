@@ -34,7 +34,7 @@ Each visit has daylight to water or scrub three patches. A chore, a wait or a go
 
 New letters only arrive with the next visit, so after a reply the narrator names those that the lichen will need to answer the same question then, or that would let it say more. Advice on a question about the lichen itself reckons on your watering it in that visit.
 
-Imagining and planning cost no daylight. Their forecast counts the letters that are covered now and those on damp stone, unless there's more damp stone than the lichen can cover. The rest of its growth is chance, so it may say more. A plan never scrubs, and chooses only among the first 20 rows. It takes two seconds at most, unless the inscription runs to tens of megabytes. `imagine` works on any row.
+Imagining and planning cost no daylight. Their forecast counts the letters that are covered now and those on damp stone, unless there's more damp stone than the lichen can cover. The rest of its growth is chance, so it may say more. A plan never scrubs, and chooses only among the first 20 rows. An inscription has no limit, and a plan takes two seconds at most for one of up to 10 MB. `imagine` works on any row.
 
 After its goodbye, the lichen says again the first words that it ever said to you, and you're told their year. It needs the letters for them, as for any reply, so if you've scrubbed some off and they haven't grown back, you're told which it lacks.
 
@@ -90,6 +90,6 @@ Of the first words:
 - **How a forecast or a plan is printed,** which refusal `imagine` gives, and that a plan takes the earliest of equal patches, in reading order. Plans on small plaques are compared with trying every watering in the real game.
 - **How long a plan takes.** slow/plan_speed.sh checks the two seconds on two hard inscriptions, and slow/plan_search.sh searches for one that takes longer. Both are run by hand.
 - **What's in the phrasebook, and what the English means.** Each fact has at least twelve wordings. Each wording has to use a telltale of its fact, or deny a rival's, and use none that's at odds with it. A wording that added something false in words that the list doesn't know would still pass. The scenes are checked against their facts in the same way, so far as they show them.
-- **Which letters are called lacking or needed:** that they're the fewest, and that they're on the plaque if they can be.
+- **Which letters are called lacking or needed:** that they're for the wording or grunt that needs the fewest letters that the plaque hasn't got, and among those, the fewest that the lichen doesn't cover.
 - **The advice that it "could say more".** For a question about the lichen itself, this too supposes a watering and leaves out its size, so gaining those letters may not make the real answer fuller.
 - What the lichen believes of its care, its size and your age, carving the inscription, and how the lichen creeps.
