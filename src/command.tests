@@ -1,4 +1,5 @@
 import ./plaque { Plaque }
+import ./sample_games { new_game, topics }
 
 test "questions are asked in ordinary words" {
   expect parse(each("weather", "How's the WEATHER?", "are you cold")) == :ask(:weather)
@@ -13,9 +14,9 @@ test "a question about the temperature or the townsfolk isn't taken for one abou
 }
 
 test "each subject that the narrator names can be asked about by that name" {
-  topic = each(Topic.weather, Topic.town, Topic.itself)
+  topic = each(topics)
   opening = each("", "What about ", "Can you tell me about ")
-  state = game.Game.new(Plaque.carve("Rest") else panic("it has letters"), 1)
+  state = new_game("Rest", 1)
   for subject in state.full_answer(topic).map(fact => fact.subject) {
     expect (subject, parse("{opening}{subject.title}?")) == (subject, :ask(topic))
   }

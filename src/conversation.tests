@@ -1,14 +1,13 @@
-import ./game { Topic }
 import ./letters { Letters }
-import ./plaque { Cell, Plaque }
-import ./sample_games { new_game }
+import ./plaque { Cell }
+import ./sample_games { new_game, topics }
 
 // Plays a whole life, and counts the letters that the lichen speaks.
 fn letters_spoken(seed: Int, takes_advice: Bool) -> Int {
-  var state = Game.new(Plaque.carve(usual_inscription) else panic("it has letters"), seed)
+  var state = new_game(usual_inscription, seed)
   var total = 0
   loop {
-    for topic in [Topic.weather, Topic.town, Topic.itself] {
+    for topic in topics {
       total += Letters.in_text(state.ask(topic).spoken()).total()
       var page = Page {}
       _ = respond(edit state, topic.name, edit page)

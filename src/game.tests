@@ -1,8 +1,6 @@
-const inscription = "In memory of the men and women of this mill who gave their working days"
+import ./sample_games { Chores, new_game, patch_for }
 
-fn new_game(seed: Int) -> Game {
-  Game.new(Plaque.carve(inscription) else panic("it has letters"), seed)
-}
+const inscription = "In memory of the men and women of this mill who gave their working days"
 
 fn Game.living_patch(self) -> Patch {
   at = @plaque.cells.find_where(cell => cell.surface is :covered) else panic("there's no lichen")
@@ -10,7 +8,7 @@ fn Game.living_patch(self) -> Patch {
 }
 
 test "there's daylight for three chores in each visit" {
-  var game = new_game(1)
+  var game = new_game(inscription, 1)
   for index in 0..3 { game.tend(:scrub, Patch { index }) }
   expect game.tend(:scrub, Patch { index: 3 }) fails :out_of_daylight
   game.pass_decade()
@@ -18,7 +16,7 @@ test "there's daylight for three chores in each visit" {
 }
 
 test "a chore that would change nothing is refused" {
-  var game = new_game(1)
+  var game = new_game(inscription, 1)
   patch = Patch { index: 0 }
   chore = each(Chore.all)
   game.tend(chore, patch)
@@ -28,13 +26,13 @@ test "a chore that would change nothing is refused" {
 }
 
 test "there's no tending on the last visit" {
-  var game = new_game(1)
+  var game = new_game(inscription, 1)
   for _ in 0..9 { game.pass_decade() }
   expect game.tend(each(Chore.all), Patch { index: 0 }) fails :no_more_visits
 }
 
 test "what's scrubbed off grows back elsewhere" (seed: Int) {
-  var scrubbed = new_game(seed), left_alone = new_game(seed)
+  var scrubbed = new_game(inscription, seed), left_alone = new_game(inscription, seed)
   scrubbed.tend(:scrub, scrubbed.living_patch())
   expect scrubbed.plaque.lichen_size() < left_alone.plaque.lichen_size()
   for _ in 0..2 {
@@ -45,7 +43,7 @@ test "what's scrubbed off grows back elsewhere" (seed: Int) {
 }
 
 test "a watering adds two cells, once" (seed: Int) {
-  var watered = new_game(seed), left_alone = new_game(seed)
+  var watered = new_game(inscription, seed), left_alone = new_game(inscription, seed)
   watered.tend(:water, watered.plaque.patches_with(4, [:bare])[0])
   for _ in 0..2 {
     watered.pass_decade()
@@ -57,7 +55,7 @@ test "a watering adds two cells, once" (seed: Int) {
 test "three waterings in 1952 are more than it can cover, so all its growth goes there" (
   seed: Int,
 ) {
-  arrival = new_game(seed)
+  arrival = new_game(inscription, seed)
   dry = List
     .filled_by(18, index => Patch { index })
     .filter(patch => arrival.plaque.cells_in(patch).all(cell => cell.surface is :bare))
@@ -68,7 +66,7 @@ test "three waterings in 1952 are more than it can cover, so all its growth goes
 }
 
 test "the lichen remembers its care until a visit goes by without any" {
-  var game = new_game(1)
+  var game = new_game(inscription, 1)
   expect game.full_answer(:itself) == [:untended, :speck, :you_young]
   (chore, felt) = each((Chore.scrub, Fact.scrubbed), (Chore.water, Fact.watered))
   game.tend(chore, game.living_patch())
@@ -79,7 +77,7 @@ test "the lichen remembers its care until a visit goes by without any" {
 }
 
 test "scrubbing bare stone doesn't keep an old hurt fresh" {
-  var game = new_game(1)
+  var game = new_game(inscription, 1)
   patch = game.living_patch()
   game.tend(:scrub, patch)
   game.pass_decade()
@@ -91,7 +89,7 @@ test "scrubbing bare stone doesn't keep an old hurt fresh" {
 }
 
 test "it sees you grow up and grow old, and feels itself spread" (seed: Int) {
-  var game = Game.new(Plaque.carve(inscription.repeat(3)) else panic("it has letters"), seed)
+  var game = new_game(inscription.repeat(3), seed)
   var you = List<Fact>(), sizes = List<Fact>()
   loop {
     [_, size, visitor] = game.full_answer(:itself) else panic("it has three facts")
@@ -110,17 +108,15 @@ test "it sees you grow up and grow old, and feels itself spread" (seed: Int) {
 type PatchIndex = Int where 0 <= it < 18
 type Move = tend(Chore, PatchIndex) | wait | ask(Topic)
 
-type Chores = List<(Chore, PatchIndex)> where it.size <= 3
-
 test "it tells of the last care that it felt, if that was in this visit or the one before" (
   seed: Int,
   life: [Chores; 9],
 ) {
-  var game = new_game(seed), felt = Fact.untended, felt_in = 0
+  var game = new_game(inscription, seed), felt = Fact.untended, felt_in = 0
   for visit, chores in life {
-    for (chore, index) in chores {
+    for (chore, place) in chores {
       size_before = game.plaque.lichen_size()
-      game.tend(chore, Patch { index }) catch _ { continue }
+      game.tend(chore, patch_for(place, game.plaque)) catch _ { continue }
       if chore is :water or game.plaque.lichen_size() < size_before {
         felt = if chore is :water { :watered } else { :scrubbed }
         felt_in = visit
@@ -138,7 +134,7 @@ test "however it's tended, each letter of a reply can be crossed off the plaque"
   seed: Int,
   moves: List<Move>,
 ) {
-  var game = new_game(seed)
+  var game = new_game(inscription, seed)
   for move in moves {
     match move {
       :tend(chore, index) => game.tend(chore, Patch { index }) catch _ {}
@@ -156,7 +152,7 @@ test "however it's tended, each letter of a reply can be crossed off the plaque"
 }
 
 fn game_at_second_visit(carved: Str) -> Game {
-  var game = Game.new(Plaque.carve(carved) else panic("it has letters"), 1)
+  var game = new_game(carved, 1)
   game.tend(:water, Patch { index: 2 })
   game.tend(:water, Patch { index: 3 })
   game.pass_decade()

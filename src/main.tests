@@ -6,6 +6,7 @@ import ./letters { Letters }
 import ./picture
 import ./plaque { Patch }
 import ./reader { Spot }
+import ./sample_games { Chores, new_game, patch_for, topics }
 import ./speech
 import ./search
 
@@ -605,7 +606,6 @@ const carved_words: List<Text> = [
 
 type WordIndex = Int where 0 <= it < 8
 type Words = List<WordIndex> where it.size <= 8
-type Chores = List<(Chore, u8)> where it.size <= 4
 
 fn inscription_of(words: Words) -> Text {
   words.map(index => carved_words[index]).join(" ") + " RIP"
@@ -619,7 +619,7 @@ fn whole_life(take state: Game, chores: [Chores; 10]) -> List<Turn> {
   var turns = List<Turn>()
   for number, todo in chores {
     for (chore, place) in todo {
-      patch = Patch { index: Int(place) % (state.plaque.last_patch().index + 1) }
+      patch = patch_for(place, state.plaque)
       state.tend(chore, patch) catch _ {}
       turns.push(Turn { line: "{chore.name} {patch.name()}", state })
     }
@@ -749,7 +749,7 @@ fn check_first_words(parting: Str, earlier: [Str], spots: [Spot]) {
 }
 
 fn check_life(seed: u16, inscription: Str, chores: [Chores; 10]) {
-  arrival = Game.new(Plaque.carve(inscription) else panic("it has letters"), seed)
+  arrival = new_game(inscription, seed)
   turns = whole_life(arrival, chores)
   var printed = ""
   scenarios.run(main, autostart: false, () => {
@@ -844,10 +844,10 @@ test "a lichen that gains the letters last named to the player isn't silent at t
   seed: u16,
   words: Words,
 ) {
-  var state = Game.new(Plaque.carve(inscription_of(words)) else panic("it has letters"), seed)
+  var state = new_game(inscription_of(words), seed)
   while not state.is_last_visit() {
     spots = reader.picture(picture.draw(state.plaque).join("\n"))
-    for topic in [Topic.weather, Topic.town, Topic.itself] {
+    for topic in topics {
       var page = Page {}
       _ = conversation.respond(edit state, topic.name, edit page)
       prose = page.lines.join(" ")

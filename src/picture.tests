@@ -1,7 +1,8 @@
 import random
+import ./sample_games { new_plaque, patch_for }
 
 test "each surface has its own texture, and wide glyphs keep the frame straight" {
-  var carved = Plaque.carve("René, who fed the fires 安息") else panic("it has letters")
+  var carved = new_plaque("René, who fed the fires 安息")
   var rng = random.new(1)
   carved.water(plaque.Patch { index: 1 })
   carved.grow(5, edit rng)
@@ -15,7 +16,7 @@ test "each surface has its own texture, and wide glyphs keep the frame straight"
 }
 
 test "what's done to a wide glyph shows beneath it" {
-  var carved = Plaque.carve("{"安息".repeat(7)} a") else panic("it has a letter")
+  var carved = new_plaque("{"安息".repeat(7)} a")
   var rng = random.new(1)
   carved.water(plaque.Patch { index: 2 })
   carved.grow(5, edit rng)
@@ -28,7 +29,7 @@ test "what's done to a wide glyph shows beneath it" {
 }
 
 test "a very wide glyph doesn't push the letters after it out of their patch" {
-  lines = draw(Plaque.carve("श्री क्ष्मी स्त्री Ram") else panic("it has letters"))
+  lines = draw(new_plaque("श्री क्ष्मी स्त्री Ram"))
   expect unicode.display_width(lines[1]) == unicode.display_width(lines[0])
 }
 
@@ -71,12 +72,11 @@ test "in any script, each cell's surface shows in that cell's own columns" (
   seed: u8,
 ) {
   inscription = "a " + written.map(index => glyphs[index]).join("")
-  var carved = Plaque.carve(inscription) else panic("it has a letter")
+  var carved = new_plaque(inscription)
   var rng = random.new(seed)
-  patches = carved.last_patch().index + 1
   carved.grow(carved.cells.size / 3, edit rng)
-  carved.water(plaque.Patch { index: Int(watered) % patches })
-  carved.scrub(plaque.Patch { index: Int(scrubbed) % patches })
+  carved.water(patch_for(watered, carved))
+  carved.scrub(patch_for(scrubbed, carved))
   expect surfaces_shown(draw(carved)) == carved.cells.map(cell => cell.surface)
   expect carved.cells.map(cell => cell.glyph.trim()).join("")
     == unicode.upper(unicode.nfc(inscription)).replace(" ", "")

@@ -1,20 +1,21 @@
-fn carved(inscription: Str) -> Plaque { Plaque.carve(inscription) else panic("it has letters") }
+import ./sample_games { new_plaque }
 
 fn rows(plaque: Plaque) -> List<Text> {
   plaque.cells.chunks(row_width).map(row => row.map(cell => cell.glyph).join(""))
 }
 
 test "an inscription is wrapped and centered, in capitals" {
-  expect rows(carved("  In memory of those who\tworked here"))
+  expect rows(new_plaque("  In memory of those who\tworked here"))
     == ["IN MEMORY OF THOSE WHO WORKED ", "             HERE             "]
 }
 
 test "a word that's longer than a row loses nothing" {
-  expect rows(carved("a".repeat(31) + " b")) == ["A".repeat(30), "             A B              "]
+  expect rows(new_plaque("a".repeat(31) + " b"))
+    == ["A".repeat(30), "             A B              "]
 }
 
 test "an accented letter counts as the plain one, and other marks count as nothing" {
-  expect carved("Zoë Bre\u{301}l, 1931 安").carved_letters() == Letters.in_text("zoebrel")
+  expect new_plaque("Zoë Bre\u{301}l, 1931 安").carved_letters() == Letters.in_text("zoebrel")
 }
 
 // Each plain letter, with the ways to type it that a reader would take for that letter.
@@ -35,7 +36,7 @@ test "a letter counts as its plain one in either case, whatever marks it has" {
     for typed in ["{char}{extra_accent}", unicode.upper("{char}{extra_accent}")] {
       stone = Plaque.carve(typed)
       expect (typed, stone?.carved_letters()) == (typed, Letters.in_text(plain))
-      expect rows(carved(typed))[0].trim() == unicode.upper(unicode.nfkc(typed))
+      expect rows(new_plaque(typed))[0].trim() == unicode.upper(unicode.nfkc(typed))
     }
   }
 }
@@ -45,7 +46,7 @@ test "letters of their own, and other scripts, give no letter" {
 }
 
 test "a fraction, a power or an accent used as an apostrophe is carved as it was typed" {
-  expect rows(carved("O´Brien, aged 8½, 10²"))[0].trim() == "O´BRIEN, AGED 8½, 10²"
+  expect rows(new_plaque("O´Brien, aged 8½, 10²"))[0].trim() == "O´BRIEN, AGED 8½, 10²"
 }
 
 // These blocks have the fractions, powers, spacing accents, and styled letters and digits.
@@ -55,7 +56,7 @@ test "a character that gives the lichen no letter is carved as itself, in capita
     char = Char.of(u32(code)) else panic("none of these is a surrogate")
     if not unicode.is_printable(char) { continue }
 
-    stone = carved("a {char}")
+    stone = new_plaque("a {char}")
     if stone.carved_letters().total() > 1 { continue }
     expect (code, unicode.nfc(rows(stone)[0].trim()))
       == (code, unicode.nfc(unicode.upper("a {char}")))
@@ -63,23 +64,23 @@ test "a character that gives the lichen no letter is carved as itself, in capita
 }
 
 test "a styled or joined letter is carved as the letters that it stands for" {
-  expect rows(carved("Ｒ𝐞ﬆ Ⅳ ĳ"))[0].trim() == "REST IV IJ"
+  expect rows(new_plaque("Ｒ𝐞ﬆ Ⅳ ĳ"))[0].trim() == "REST IV IJ"
 }
 
 test "control characters aren't carved" {
-  expect rows(carved("a\u{1b}\u{202e}b")) == rows(carved("ab"))
+  expect rows(new_plaque("a\u{1b}\u{202e}b")) == rows(new_plaque("ab"))
 }
 
 test "an inscription needs a letter" { expect Plaque.carve(each("", " ", "1931!", "安息")) is none }
 
 test "any inscription fills whole rows of bare stone" (inscription: Text) {
-  cells = carved("a {inscription}").cells
+  cells = new_plaque("a {inscription}").cells
   expect cells.size % row_width == 0
   expect cells.all(cell => cell.surface is :bare)
 }
 
 test "patches are named by column and row" {
-  plaque = carved("a".repeat(60))
+  plaque = new_plaque("a".repeat(60))
   patch = Patch { index: each(0..12) }
   expect plaque.patch_named(patch.name()) == patch
   expect plaque.patch_named("b2") == Patch { index: 7 }
@@ -98,14 +99,14 @@ test "there are no patches off the plaque" {
     "a9223372036854775807",
     "a99999999999999999999",
   )
-  expect carved("one row").patch_named(name) is none
+  expect new_plaque("one row").patch_named(name) is none
 }
 
 // Each patch of the first row has letters of its own.
 const alphabet = "abcdefghijklmnopqrstuvwxyzzzzz"
 
 test "the lichen takes a watered patch first, however far away" (seed: u8) {
-  var plaque = carved(alphabet), rng = random.new(seed)
+  var plaque = new_plaque(alphabet), rng = random.new(seed)
   for index in [0, 4] {
     plaque.water(Patch { index })
     plaque.grow(5, edit rng)
@@ -115,7 +116,7 @@ test "the lichen takes a watered patch first, however far away" (seed: u8) {
 }
 
 test "left alone, it creeps from its edge, and not around the end of a row" (seed: u8) {
-  var plaque = carved("{"z".repeat(30)} {alphabet}"), rng = random.new(seed)
+  var plaque = new_plaque("{"z".repeat(30)} {alphabet}"), rng = random.new(seed)
   plaque.water(Patch { index: 6 })
   for index in 0..2 { plaque.scrub(Patch { index }) }
   plaque.grow(8, edit rng)
@@ -123,7 +124,7 @@ test "left alone, it creeps from its edge, and not around the end of a row" (see
 }
 
 test "scrubbing takes a patch's letters, and keeps the lichen off it" (seed: u8) {
-  var plaque = carved(alphabet), rng = random.new(seed)
+  var plaque = new_plaque(alphabet), rng = random.new(seed)
   plaque.grow(30, edit rng)
   plaque.scrub(Patch { index: 1 })
   plaque.grow(30, edit rng)
@@ -133,7 +134,7 @@ test "scrubbing takes a patch's letters, and keeps the lichen off it" (seed: u8)
 }
 
 test "no vigor is wasted while there's open stone" (seed: u8, vigor: u8) {
-  var plaque = carved(alphabet), rng = random.new(seed)
+  var plaque = new_plaque(alphabet), rng = random.new(seed)
   plaque.scrub(Patch { index: 2 })
   plaque.grow(vigor, edit rng)
   expect plaque.lichen_size() == min(Int(vigor), 25)

@@ -1,16 +1,26 @@
-// Games that are partway through a visit, for tests to generate.
+// The plaques and games that tests share.
 import ./game { Chore, Game, Topic }
 import ./plaque { Patch, Plaque }
 
 pub const topics: [Topic; 3] = [:weather, :town, :itself]
 
-pub fn new_game(inscription: Str, seed: Int) -> Game {
-  Game.new(Plaque.carve(inscription) else panic("it has letters"), seed)
+pub fn new_plaque(inscription: Str) -> Plaque {
+  Plaque.carve(inscription) else panic("it has letters")
 }
 
-pub type Chores = List<(Chore, u8)> where it.size <= 3
-pub type Waits = Int where 0 <= it <= 8
+pub fn new_game(inscription: Str, seed: Int) -> Game { Game.new(new_plaque(inscription), seed) }
+
+// What's tried in one visit, which may be a chore more than there's daylight for. Each number
+// stands for a patch, by `patch_for`.
+pub type Chores = List<(Chore, u8)> where it.size <= 4
+
+pub fn patch_for(place: u8, stone: Plaque) -> Patch {
+  Patch { index: Int(place) % (stone.last_patch().index + 1) }
+}
+
+// A game that's partway through a visit, for tests to generate.
 pub data Past { seed: u16, waits: Waits, chores: [Chores; 9] }
+pub type Waits = Int where 0 <= it <= 8
 
 // There's always a next visit.
 pub fn Past.played_on(self, inscription: Str) -> Game {
@@ -18,8 +28,7 @@ pub fn Past.played_on(self, inscription: Str) -> Game {
   for visit in 0..=@waits {
     if visit > 0 { state.pass_decade() }
     for (chore, place) in @chores[visit] {
-      patch = Patch { index: Int(place) % (state.plaque.last_patch().index + 1) }
-      state.tend(chore, patch) catch _ {}
+      state.tend(chore, patch_for(place, state.plaque)) catch _ {}
     }
   }
 
