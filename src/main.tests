@@ -47,6 +47,20 @@ test "the opening and the help list the commands" with scenarios {
   expect last_page(["Rest", "help"]).starts_with(commands)
 }
 
+test "a command can be given in other words" with scenarios {
+  typed =
+    "?\nletters\nWait, is it raining?\nnext\nwait a decade\nWait ten years.\nexit now\nBye-bye"
+  plainly = "help\nlook\nweather\nwait\nwait\nwait\nsing\nquit"
+  expect output(["", "", typed, "look"], seed: 2) == output(["", plainly], seed: 2)
+  expect last_page(["", typed], seed: 2) == """
+    You say goodbye. With enormous effort, the lichen speaks of what comes
+    after.
+        "i hold on."
+
+    You go off down the lane, and leave the plaque to the weather.
+    """
+}
+
 test "a line that it can't act on gets a hint" with scenarios {
   expect transcript(["", "sing"]).ends_with("(Or try \"help\".)")
   expect transcript(["", "find cat"]).ends_with("Name one letter, as in \"find S\".")

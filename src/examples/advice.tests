@@ -91,9 +91,18 @@ test "the advice tells a letter that I've watered from those that lie bare" with
 }
 
 test "the narrator says when the plaque has too few of a needed letter" with scenarios {
-  printed = transcript(["Tom", "wait", "wait", "wait", "scrub c1 d1", "weather"])
-  expect printed.contains("It lacks 2 M's. To answer this in 1992,")
-  expect printed.ends_with("it will need 2 M's. M lies bare in D1. But the plaque has only 1 M.")
-  expect transcript(["Tom", "wait", "wait", "wait", "scrub c1 d1", "water d1", "weather"])
-    .ends_with("it will need 2 M's. M is already watered in D1. But the plaque has only 1 M.")
+  typed = "Tom\nwait\nwait\nwait\nscrub C1 D1"
+  expect last_page([typed, "look"]).ends_with("It covers no letters.")
+  expect last_page([typed, "weather"]) == """
+    You ask about the weather. The lichen strains, but no sound comes. It lacks
+    2 M's.
+    To answer this in 1992, it will need 2 M's. M lies bare in D1. But the
+    plaque has only 1 M.
+    """
+  expect last_page([typed, "water D1", "weather"]) == """
+    You ask about the weather. The lichen strains, but no sound comes. It lacks
+    2 M's.
+    To answer this in 1992, it will need 2 M's. M is already watered in D1. But
+    the plaque has only 1 M.
+    """
 }

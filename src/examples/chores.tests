@@ -22,6 +22,23 @@ test "the narrator says what a chore did, or why it wasn't done" with scenarios 
   expect transcript(["", "scrub a1"]).contains("You scrub A1. Nothing will settle there")
 }
 
+test "a refusal leaves the rest of its line to be done, and a chore needs a patch" with scenarios {
+  typed = "Rest\nwater C1\nwater C1\nwait\nwater C1\nscrub C1 C1"
+  expect last_page([typed]) == """
+    You scrub C1. The crumbs will take root elsewhere. (2 chores left)
+    There's no need to scrub C1 again today.
+    """
+  expect last_page([typed, "scrub A1 B1 E1"]) == """
+    You scrub A1. Nothing will settle there this decade. (1 chore left)
+    You scrub B1. Nothing will settle there this decade. (0 chores left)
+    It's too dark now to scrub E1. That will have to wait.
+    """
+  expect last_page([typed, "scrub A1 B1 E1", "scrub"])
+    == "Name a patch from A1 to F1, as in \"scrub C1\"."
+  expect last_page([typed, "scrub A1 B1 E1", "wait\n".repeat(8), each("water A1", "scrub C1")])
+    == "You are past chores now. Stay and talk, and then say \"goodbye\"."
+}
+
 test "a mistyped patch costs nothing, and a fourth chore is refused" with scenarios {
   printed = transcript(["Rest", "scrub a1 z9", "scrub a1 b1 e1 f1"])
   expect printed.contains("Name a patch from A1 to F1, as in \"scrub C1\". You scrub A1.")

@@ -124,6 +124,35 @@ test "a plan with nothing to water forecasts things as they stand" with scenario
     """
 }
 
+test "a plan waters blank stone, if only a watered lichen could answer" with scenarios {
+  typed = "Sated\nwater C1 D1\nwait"
+  expect last_page([typed, "imagine"]) == all_silent.replace("1962", "1972")
+  expect last_page([typed, "plan itself"]) == """
+    Water A1.
+    In 1972 it would manage at least this much.
+        Itself: "sated."
+    """
+  expect last_page([typed, "water A1", "wait", "you"]) == """
+    You ask how it is. With enormous effort, the lichen speaks of its keeping.
+        "sated."
+    """
+}
+
+test "of two plans that tie, the one that begins earlier wins" with scenarios {
+  inscription = "W1111WE111T1111ET".pad_end(90, '1')
+  expect last_page([inscription, "plan weather"]) == """
+    Water A1 and D1.
+    In 1962 it would manage at least this much.
+        The weather: "wet."
+    """
+  expect last_page([inscription, each("imagine B1 C1", "imagine A1 D1")]) == """
+    In 1962 it would manage at least this much.
+        The weather: "wet."
+        The town: silence.
+        Itself: silence.
+    """
+}
+
 test "a plan stops at row 20, and imagine doesn't" with scenarios {
   inscription = "{"1".repeat(30)} ".repeat(20) + "the rain is so mild and stale"
   expect last_page([inscription, "plan weather"]) == """

@@ -133,6 +133,13 @@ test "it can't say its first words with letters that I've scrubbed off, until th
 
     You go off down the lane, and leave the plaque to the weather.
     """
-  expect transcript([until_first_words, "scrub B3", "wait", "water B3", "wait", "quit"], seed: 2)
-    .contains("ever said to you, in 1962. \"rain. not cold.\" You go off")
+  expect last_page([until_first_words, "scrub B3\nwait\nwater B3\nwait", "quit"], seed: 2) == """
+    You say goodbye. Counting out its letters like small change, the lichen
+    speaks of parting and what comes after.
+        "ta ta. i hold on."
+    Then it says again the first words that it ever said to you, in 1962.
+        "rain. not cold."
+
+    You go off down the lane, and leave the plaque to the weather.
+    """
 }
