@@ -1,5 +1,5 @@
 import ./plaque { Plaque }
-import ./sample_games { new_game, topics }
+import ./sample_games { new_game }
 
 test "questions are asked in ordinary words" {
   expect parse(each("weather", "How's the WEATHER?", "are you cold")) == :ask(:weather)
@@ -14,7 +14,7 @@ test "a question about the temperature or the townsfolk isn't taken for one abou
 }
 
 test "each subject that the narrator names can be asked about by that name" {
-  topic = each(topics)
+  topic = each(Topic.all)
   opening = each("", "What about ", "Can you tell me about ")
   state = new_game("Rest", 1)
   for subject in state.full_answer(topic).map(fact => fact.subject) {

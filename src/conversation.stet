@@ -183,7 +183,7 @@ fn imagine(state: Game, names: [Text], edit page: Page) {
     return
   }
 
-  page.show_forecast(outlook, [:weather, :town, :itself])
+  page.show_forecast(outlook, Topic.all)
 }
 
 fn plan(state: Game, topic: Topic, edit page: Page) {
@@ -215,7 +215,7 @@ fn refusal_text(refusal: Refusal, chore: Chore, patch: Patch) -> Text {
 }
 
 fn show_parting(state: Game, edit page: Page) {
-  page.show_reply(state, :farewell, state.ask(:farewell))
+  page.show_goodbye(state)
   page.show_first_words(state)
   page.skip_line()
   page.say(

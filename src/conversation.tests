@@ -1,13 +1,13 @@
 import ./letters { Letters }
 import ./plaque { Cell }
-import ./sample_games { new_game, topics }
+import ./sample_games { new_game }
 
 // Plays a whole life, and counts the letters that the lichen speaks.
 fn letters_spoken(seed: Int, takes_advice: Bool) -> Int {
   var state = new_game(usual_inscription, seed)
   var total = 0
   loop {
-    for topic in topics {
+    for topic in Topic.all {
       total += Letters.in_text(state.ask(topic).spoken()).total()
       var page = Page {}
       _ = respond(edit state, topic.name, edit page)

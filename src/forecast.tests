@@ -1,5 +1,5 @@
 import ./conversation { usual_inscription }
-import ./sample_games { Past, new_game, topics }
+import ./sample_games { Past, new_game }
 
 fn watered(state: Game, names: Str) -> Outlook {
   patches = names.words().map(name => state.plaque.patch_named(name) else panic("it's a patch"))
@@ -34,7 +34,7 @@ test "on arrival it has the forecast's full answer, its letters and as full a re
     expect count >= outlook.sure_letters().counts[letter]
   }
 
-  for topic in topics {
+  for topic in Topic.all {
     expect state.full_answer(topic) == outlook.full_answer(topic)
     expect state.ask(topic).fullness() >= outlook.reply(topic).fullness()
   }

@@ -14,7 +14,7 @@ import ./speech { Advice, Answer, Reply }
 pub const chores_per_visit = 3
 pub const growth_per_watering = 2
 
-pub type Topic = weather | town | itself | farewell
+pub type Topic = weather | town | itself
 pub type Chore = water | scrub
 pub type Refusal = out_of_daylight | already_done | already_covered | no_more_visits
 
@@ -51,40 +51,48 @@ pub fn Game.new(take carved: Plaque, seed: Int) -> Game {
 
 pub fn Game.is_last_visit(self) -> Bool { @visit == history.visit_count - 1 }
 
+// Such an answer doesn't contradict itself, so no part of it can contradict the whole.
+pub spec fn has_three_subjects(answer: Answer) -> Bool {
+  answer.size == 3
+    and answer[0].subject != answer[1].subject
+    and answer[0].subject != answer[2].subject
+    and answer[1].subject != answer[2].subject
+}
+
 pub spec fn is_about(subject: Subject, topic: Topic) -> Bool {
   match topic {
     :weather => subject is :air | :sky | :warmth
     :town => subject is :works | :people | :the_dead
     :itself => subject is :care | :size | :visitor
-    :farewell => subject is :parting | :visitor | :promise
   }
 }
 
 pub fn Game.full_answer(self, topic: Topic) -> Answer {
-  claim result.size == 3
+  claim has_three_subjects(result)
   claim every fact in result { is_about(fact.subject, topic) }
 
   // The weather and the town are those of this visit.
   claim if topic is :weather { result == history.visits[@visit].weather }
   claim if topic is :town { result == history.visits[@visit].town }
 
-  // It doesn't contradict itself, so no part of it can contradict the whole.
-  claim result[0].subject != result[1].subject
-    and result[0].subject != result[2].subject
-    and result[1].subject != result[2].subject
-
   answer_at(@visit, topic, @care_today else @care_last_visit, @plaque.lichen_size())
 }
 
 // The full answer of a lichen that remembers that care, and covers that many cells.
 pub fn answer_at(visit: VisitNumber, topic: Topic, care: Chore?, size: Int) -> Answer {
-  you = visitor_fact(history.age(visit))
   match topic {
     :weather => history.visits[visit].weather
     :town => history.visits[visit].town
-    :itself => [care_fact(care), size_fact(size), you]
-    :farewell => [:goodbye, you, :will_remember]
+    :itself => [care_fact(care), size_fact(size), visitor_fact(history.age(visit))]
   }
+}
+
+// All that the lichen would tell in its goodbye.
+pub fn farewell(visit: VisitNumber) -> Answer {
+  claim has_three_subjects(result)
+  claim every fact in result { fact.subject is :parting | :visitor | :promise }
+
+  [:goodbye, visitor_fact(history.age(visit)), :will_remember]
 }
 
 table care_fact(last_chore: Chore?) -> Fact {
@@ -106,26 +114,39 @@ table visitor_fact(age: Int) -> Fact {
   else    => :you_old
 }
 
-pub fn Game.ask(self, topic: Topic) -> Reply {
+// As much of the full answer as the lichen can spell. Each answer and the goodbye come from here.
+pub fn Game.say(self, answer: Answer) -> Reply {
   // No reply uses a letter more often than the lichen covers it.
   claim every letter in 0..26 {
     occurrences(result.spoken().bytes, letter) <= times_covered(@plaque.cells, letter)
   }
 
-  claim speech.is_faithful(result, @full_answer(topic))
+  claim speech.is_faithful(result, answer)
   claim speech.is_never_blank(result)
 
   // It has the use of every letter that it covers.
-  claim speech.is_fullest(result, @full_answer(topic), @plaque.covered_letters())
+  claim speech.is_fullest(result, answer, @plaque.covered_letters())
   claim if result is :grunt(sound) {
-    speech.is_longest_grunt(sound, @full_answer(topic), @plaque.covered_letters())
+    speech.is_longest_grunt(sound, answer, @plaque.covered_letters())
   }
 
   claim if result is :silence(lacking) {
-    speech.is_rightly_silent(lacking, @full_answer(topic), @plaque.covered_letters())
+    speech.is_rightly_silent(lacking, answer, @plaque.covered_letters())
   }
 
-  speech.reply(@full_answer(topic), @plaque.covered_letters(), @plaque.carved_letters())
+  speech.reply(answer, @plaque.covered_letters(), @plaque.carved_letters())
+}
+
+pub fn Game.ask(self, topic: Topic) -> Reply {
+  claim result == @say(@full_answer(topic))
+
+  @say(@full_answer(topic))
+}
+
+pub fn Game.goodbye(self) -> Reply {
+  claim result == @say(farewell(@visit))
+
+  @say(farewell(@visit))
 }
 
 // The reply that the player hears. Unlike `ask`, it's remembered if it's the lichen's first words.
@@ -134,14 +155,14 @@ pub fn Game.hear(edit self, topic: Topic) -> Reply {
   claim @is_same_but_for_first_words(old self)
 
   // The first answer in words is kept with its visit, and nothing else is.
-  claim if old @first_words is none and topic is not :farewell and result is :words(clauses) {
+  claim if old @first_words is none and result is :words(clauses) {
     @first_words is some(first) and first.clauses == clauses and first.visit == @visit
   } else {
     @first_words == old @first_words
   }
 
   reply = @ask(topic)
-  if @first_words is none and topic is not :farewell and reply is :words(clauses) {
+  if @first_words is none and reply is :words(clauses) {
     @first_words = FirstWords { clauses, visit: @visit }
   }
 
@@ -170,12 +191,17 @@ pub fn Game.say_again(self, first: FirstWords) -> Reply {
 }
 
 // Only losing letters can keep it from saying an answer again.
-pub proof fn kept_letters_are_enough(earlier: Game, later: Game, topic: Topic, first: FirstWords) {
+pub proof fn kept_letters_are_enough(
+  earlier: Game,
+  later: Game,
+  answer: Answer,
+  first: FirstWords,
+) {
   require every letter in 0..26 {
     times_covered(later.plaque.cells, letter) >= times_covered(earlier.plaque.cells, letter)
   }
 
-  claim if earlier.ask(topic) returns :words(clauses) and clauses == first.clauses {
+  claim if earlier.say(answer) returns :words(clauses) and clauses == first.clauses {
     if later.say_again(first) returns reply { reply == :words(clauses) }
   }
 }
@@ -187,30 +213,28 @@ pub spec fn Game.is_same_but_for_first_words(self, before: Game) -> Bool {
 
 // A lichen that covered the lacking letters as well would not be silent. The facts change from
 // visit to visit, so this is about the same full answer.
-pub proof fn lacking_letters_are_enough(silent: Game, grown: Game, topic: Topic) {
-  require grown.full_answer(topic) == silent.full_answer(topic)
-
-  claim if silent.ask(topic) returns :silence(lacking) {
+pub proof fn lacking_letters_are_enough(silent: Game, grown: Game, answer: Answer) {
+  claim if silent.say(answer) returns :silence(lacking) {
     if every letter in 0..26 {
       times_covered(grown.plaque.cells, letter)
         >= times_covered(silent.plaque.cells, letter) + lacking.counts[letter]
     } {
-      if grown.ask(topic) returns reply { reply is not :silence(_) }
+      if grown.say(answer) returns reply { reply is not :silence(_) }
     }
   }
 
-  if silent.ask(topic) returns :silence(lacking) {
+  if silent.say(answer) returns :silence(lacking) {
     speech.speaks_with_what_it_lacked(
       lacking,
-      silent.full_answer(topic),
+      answer,
       silent.plaque.covered_letters(),
       grown.plaque.covered_letters(),
     )
   }
 }
 
-// As much of the next visit's full answer as can be known today, or none if the question won't come
-// up again. It reckons on a watering, and leaves out the size, which depends on chores still to do.
+// As much of the next visit's full answer as can be known today, or none at the last visit. It
+// reckons on a watering, and leaves out the size, which depends on chores still to do.
 fn Game.coming_answer(self, topic: Topic) -> Answer? {
   if @is_last_visit() { return none }
 
@@ -219,14 +243,13 @@ fn Game.coming_answer(self, topic: Topic) -> Answer? {
     :weather => history.visits[next].weather
     :town => history.visits[next].town
     :itself => [:watered, visitor_fact(history.age(next))]
-    :farewell => none
   }
 }
 
 // New letters only arrive with the next visit, so the advice is for the answer that it'll have
 // then.
 pub fn Game.advice(self, topic: Topic) -> Advice? {
-  claim if topic is :farewell or @visit == 9 { result is none }
+  claim if @visit == 9 { result is none }
 
   // It's told that it will need letters just when it would be silent, and just those that it'd
   // lack.
@@ -244,7 +267,7 @@ pub fn Game.advice(self, topic: Topic) -> Advice? {
 // A lichen that keeps its letters, and gains any that it was said to need, isn't silent at the next
 // visit. `later` is any game at that visit, whatever its size.
 pub proof fn needed_letters_are_enough(today: Game, later: Game, topic: Topic) {
-  require later.visit == today.visit + 1, topic is not :farewell
+  require later.visit == today.visit + 1
   require if topic is :itself { (later.care_today else later.care_last_visit) == :water }
 
   // The advice went by the answer that it really has now, apart from its size.

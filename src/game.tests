@@ -93,7 +93,7 @@ test "it sees you grow up and grow old, and feels itself spread" (seed: Int) {
   var you = List<Fact>(), sizes = List<Fact>()
   loop {
     [_, size, visitor] = game.full_answer(:itself) else panic("it has three facts")
-    expect game.full_answer(:farewell) == [:goodbye, visitor, :will_remember]
+    expect farewell(game.visit) == [:goodbye, visitor, :will_remember]
     sizes.push(size)
     you.push(visitor)
     if game.is_last_visit() { break }
@@ -106,7 +106,7 @@ test "it sees you grow up and grow old, and feels itself spread" (seed: Int) {
 }
 
 type PatchIndex = Int where 0 <= it < 18
-type Move = tend(Chore, PatchIndex) | wait | ask(Topic)
+type Move = tend(Chore, PatchIndex) | wait | ask(Topic) | say_goodbye
 
 test "it tells of the last care that it felt, if that was in this visit or the one before" (
   seed: Int,
@@ -130,6 +130,14 @@ test "it tells of the last care that it felt, if that was in this visit or the o
   }
 }
 
+fn Game.cross_off(self, reply: Reply) {
+  var unused = @plaque.cells.filter(cell => cell.surface is :covered).map(cell => cell.glyph)
+  for char in reply.spoken().upper_ascii().chars {
+    if char is ' ' | ',' | '.' { continue }
+    _ = unused.remove(unused.find("{char}") else panic("{char} is used too often"))
+  }
+}
+
 test "however it's tended, each letter of a reply can be crossed off the plaque" (
   seed: Int,
   moves: List<Move>,
@@ -139,14 +147,8 @@ test "however it's tended, each letter of a reply can be crossed off the plaque"
     match move {
       :tend(chore, index) => game.tend(chore, Patch { index }) catch _ {}
       :wait => if not game.is_last_visit() { game.pass_decade() }
-      :ask(topic) => {
-        var unused =
-          game.plaque.cells.filter(cell => cell.surface is :covered).map(cell => cell.glyph)
-        for char in game.ask(topic).spoken().upper_ascii().chars {
-          if char is ' ' | ',' | '.' { continue }
-          _ = unused.remove(unused.find("{char}") else panic("{char} is used too often"))
-        }
-      }
+      :ask(topic) => game.cross_off(game.ask(topic))
+      :say_goodbye => game.cross_off(game.goodbye())
     }
   }
 }
@@ -175,6 +177,6 @@ test "a grunt, a silence and a goodbye aren't first words" {
   var game = game_at_second_visit("Ta ta, ow")
   expect game.hear(:weather) is :grunt(_)
   expect game.hear(:itself) is :silence(_)
-  expect game.hear(:farewell) is :words(_)
+  expect game.goodbye() is :words(_)
   expect game.first_words is none
 }

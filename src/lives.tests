@@ -11,7 +11,7 @@ import ./narrator { Page }
 import ./picture
 import ./plaque { Patch }
 import ./reader { Spot }
-import ./sample_games { Chores, new_game, patch_for, topics }
+import ./sample_games { Chores, new_game, patch_for }
 import ./search
 import ./speech
 
@@ -80,11 +80,9 @@ fn worth_in_words(reply: speech.Reply) -> Int {
   if reply is :words(clauses) { clauses.sum(clause => search.fullness(clause)) } else { 0 }
 }
 
-fn check_reply(page: Str, topic: Topic, state: Game, spots: [Spot]) {
+fn check_reply(page: Str, reply: speech.Reply, answer: speech.Answer, spots: [Spot]) {
   prose = reader.prose(page)
   shown = reader.under_lichen(spots)
-  answer = state.full_answer(topic)
-  reply = state.ask(topic)
 
   quoted = reader.between(prose, "\"", "\"")
   expect (quoted else "") == reply.spoken()
@@ -104,8 +102,6 @@ fn check_reply(page: Str, topic: Topic, state: Game, spots: [Spot]) {
     expect reply == :silence(lacking)
     expect speech.reply(answer, with_added(shown, lacking), shown).spoken() != ""
   }
-
-  check_advice(page, topic, state, spots)
 }
 
 // The facts that the advice should go by, read from a game that has really moved on.
@@ -115,13 +111,8 @@ fn facts_advised_on(take state: Game, topic: Topic) -> speech.Answer {
   if topic is :itself { [:watered, answer[2]] } else { answer }
 }
 
-fn check_advice(page: Str, topic: Topic, state: Game, spots: [Spot]) {
-  year = 1962 + 10 * state.visit
-  needs = reader.between(reader.prose(page), "To answer this in {year}, it will need ", ".")
-  wishes = reader.between(reader.prose(page), "In {year} it could say more if it gained ", ".")
-  wanted = (needs else wishes).map(list => reader.letters_listed(list, spots)) else Letters {}
-
-  // The page says where the advised letters lie, and no others.
+// The page says where the advised letters lie, and no others.
+fn check_whereabouts(page: Str, wanted: Letters, spots: [Spot]) {
   for letter, count in wanted.counts {
     name = "{letters.capital(letter)}"
     expect reader.tells_whereabouts(page, name) == (count > 0)
@@ -130,11 +121,25 @@ fn check_advice(page: Str, topic: Topic, state: Game, spots: [Spot]) {
       reader.expect_enough_or_warning(page, name, count, spots)
     }
   }
+}
 
-  if topic is :farewell or state.is_last_visit() {
-    expect not page.contains("To answer this") and not page.contains("could say more")
+fn check_no_advice(page: Str, spots: [Spot]) {
+  prose = reader.prose(page)
+  expect not prose.contains("To answer this") and not prose.contains("could say more")
+  check_whereabouts(page, Letters {}, spots)
+}
+
+fn check_advice(page: Str, topic: Topic, state: Game, spots: [Spot]) {
+  if state.is_last_visit() {
+    check_no_advice(page, spots)
     return
   }
+
+  year = 1962 + 10 * state.visit
+  needs = reader.between(reader.prose(page), "To answer this in {year}, it will need ", ".")
+  wishes = reader.between(reader.prose(page), "In {year} it could say more if it gained ", ".")
+  wanted = (needs else wishes).map(list => reader.letters_listed(list, spots)) else Letters {}
+  check_whereabouts(page, wanted, spots)
 
   answer = facts_advised_on(state, topic)
   shown = reader.under_lichen(spots)
@@ -190,11 +195,16 @@ fn check_life(seed: u16, inscription: Str, chores: [Chores; 10]) {
       ["look" | "wait"] => spots = checked_picture(page, turn.state)
       ["find", name] => reader.expect_whereabouts(page, name, spots)
       ["goodbye"] => {
-        check_reply(page.cut_text("\nThen it ").0, :farewell, turn.state, spots)
+        goodbye = page.cut_text("\nThen it ").0
+        check_reply(goodbye, turn.state.goodbye(), game.farewell(turn.state.visit), spots)
+        check_no_advice(goodbye, spots)
         check_first_words(page, pages[..2 + at], spots)
       }
-      [name] =>
-        check_reply(page, Topic.from_name(name) else panic("it's a topic"), turn.state, spots)
+      [name] => {
+        topic = Topic.from_name(name) else panic("it's a topic")
+        check_reply(page, turn.state.ask(topic), turn.state.full_answer(topic), spots)
+        check_advice(page, topic, turn.state, spots)
+      }
       else => {}
     }
   }
@@ -263,7 +273,7 @@ test "a lichen that gains the letters last named to the player isn't silent at t
   var state = new_game(inscription_of(words), seed)
   while not state.is_last_visit() {
     spots = reader.picture(picture.draw(state.plaque).join("\n"))
-    for topic in topics {
+    for topic in Topic.all {
       var page = Page {}
       _ = conversation.respond(edit state, topic.name, edit page)
       prose = page.lines.join(" ")

@@ -41,12 +41,19 @@ pub fn Page.show_plaque(edit self, state: Game) {
 }
 
 pub fn Page.show_reply(edit self, state: Game, topic: Topic, reply: Reply) {
-  answer = state.full_answer(topic)
-  @say("{question(topic)} {manner(reply, answer, state.plaque.covered_letters())}")
-  if reply is not :silence(_) { @quote(reply) }
+  @show_speech(question(topic), reply, state.full_answer(topic), state.plaque)
   if state.advice(topic) is some(advice) {
     @say(advice_text(advice, state.plaque, history.year(state.visit + 1)))
   }
+}
+
+pub fn Page.show_goodbye(edit self, state: Game) {
+  @show_speech("You say goodbye.", state.goodbye(), game.farewell(state.visit), state.plaque)
+}
+
+fn Page.show_speech(edit self, cue: Str, reply: Reply, answer: Answer, stone: Plaque) {
+  @say("{cue} {manner(reply, answer, stone.covered_letters())}")
+  if reply is not :silence(_) { @quote(reply) }
 }
 
 pub fn Page.show_first_words(edit self, state: Game) {
@@ -149,17 +156,15 @@ fn subjects_told(clauses: [Text], answer: Answer) -> List<Text> {
 }
 
 table question(topic: Topic) -> Str {
-  :weather  => "You ask about the weather."
-  :town     => "You ask about the town."
-  :itself   => "You ask how it is."
-  :farewell => "You say goodbye."
+  :weather => "You ask about the weather."
+  :town    => "You ask about the town."
+  :itself  => "You ask how it is."
 }
 
 table heading(topic: Topic) -> Str {
-  :weather  => "The weather"
-  :town     => "The town"
-  :itself   => "Itself"
-  :farewell => "Goodbye"
+  :weather => "The weather"
+  :town    => "The town"
+  :itself  => "Itself"
 }
 
 table grunting(feeling: Feeling) -> Str {

@@ -1,5 +1,5 @@
 import ./conversation { usual_inscription }
-import ./sample_games { Past, new_game, topics }
+import ./sample_games { Past, new_game }
 
 fn planned(state: Game, topic: Topic) -> Text {
   best_plan(state, topic).patches().map(patch => patch.name()).join(" ")
@@ -39,7 +39,7 @@ test "the plan is the one that trying every watering finds" (
 ) {
   set_time_limit(120s)
   state = past.played_on(usual_inscription[start..start + length])
-  for topic in topics {
+  for topic in Topic.all {
     expect best_plan(state, topic).patches() == plain_plan(state, topic)
   }
 }

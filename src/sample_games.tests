@@ -1,8 +1,6 @@
 // The plaques and games that tests share.
-import ./game { Chore, Game, Topic }
+import ./game { Chore, Game }
 import ./plaque { Patch, Plaque }
-
-pub const topics: [Topic; 3] = [:weather, :town, :itself]
 
 pub fn new_plaque(inscription: Str) -> Plaque {
   Plaque.carve(inscription) else panic("it has letters")
