@@ -1,8 +1,8 @@
 // Works out what the player wants from a line of ordinary words.
 import unicode
-import ./game { Chore, Topic }
+import ./answers { Topic }
 import ./letters { Letter }
-import ./plaque
+import ./plaque { Chore }
 
 pub type Command =
   | ask(Topic)

@@ -1,10 +1,11 @@
 // Turns each line from the player into a page of text.
+import ./answers { Topic }
 import ./command
 import ./forecast { Outlook }
-import ./game { Chore, Game, Refusal, Topic }
+import ./game { Game, Refusal }
 import ./narrator { Page }
-import ./plaque { Patch, Plaque, same_inscription }
 import ./planner
+import ./plaque { Chore, Patch, Plaque, same_inscription }
 
 pub const usual_inscription = "In grateful memory of the sixty-four men, women and boys of "
   + "Blackwater Iron Mill who died in the great furnace fire of July 1911. They gave their breath "

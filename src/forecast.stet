@@ -1,10 +1,11 @@
 // What the lichen is sure to manage at the next visit, however the rest of its growth falls.
 part proofs/arrival, proofs/watering
 
-import ./game { Chore, Game, Refusal, Topic }
+import ./answers { Topic }
+import ./game { Game, Refusal }
 import ./history { VisitNumber }
 import ./letters { Letters }
-import ./plaque { Patch, Plaque, count_cells, letters_on }
+import ./plaque { Chore, Patch, Plaque, count_cells, letters_on }
 import ./speech { Answer, Reply, fullness_of }
 
 // All that a forecast needs to know of today's game.
@@ -125,7 +126,7 @@ pub fn Outlook.sure_letters(self) -> Letters {
 }
 
 pub fn Outlook.full_answer(self, topic: Topic) -> Answer {
-  game.answer_at(@next_visit, topic, @care, @covered_cells + min(@growth, @open_cells))
+  answers.to_question(topic, @next_visit, @care, @covered_cells + min(@growth, @open_cells))
 }
 
 pub spec fn Outlook.is_capped(self, topic: Topic, limit: Int) -> Bool {

@@ -2,11 +2,12 @@
 part proofs/decade
 
 import random
-import ./facts { Fact, Subject }
+import ./answers { Topic }
 import ./history { VisitNumber }
 import ./letters { occurrences }
 import ./plaque {
-  Cell, Patch, Plaque, Surface, cells_that_are, gain, open_cells, same_inscription, times_covered,
+  Cell, Chore, Patch, Plaque, Surface, cells_that_are, gain, open_cells, same_inscription,
+  times_covered,
 }
 import ./search
 import ./speech { Advice, Answer, Reply }
@@ -14,8 +15,6 @@ import ./speech { Advice, Answer, Reply }
 pub const chores_per_visit = 3
 pub const growth_per_watering = 2
 
-pub type Topic = weather | town | itself
-pub type Chore = water | scrub
 pub type Refusal = out_of_daylight | already_done | already_covered | no_more_visits
 
 pub data FirstWords { clauses: List<Text>, visit: VisitNumber }
@@ -51,67 +50,15 @@ pub fn Game.new(take carved: Plaque, seed: Int) -> Game {
 
 pub fn Game.is_last_visit(self) -> Bool { @visit == history.visit_count - 1 }
 
-// Such an answer doesn't contradict itself, so no part of it can contradict the whole.
-pub spec fn has_three_subjects(answer: Answer) -> Bool {
-  answer.size == 3
-    and answer[0].subject != answer[1].subject
-    and answer[0].subject != answer[2].subject
-    and answer[1].subject != answer[2].subject
-}
-
-pub spec fn is_about(subject: Subject, topic: Topic) -> Bool {
-  match topic {
-    :weather => subject is :air | :sky | :warmth
-    :town => subject is :works | :people | :the_dead
-    :itself => subject is :care | :size | :visitor
-  }
-}
-
 pub fn Game.full_answer(self, topic: Topic) -> Answer {
-  claim has_three_subjects(result)
-  claim every fact in result { is_about(fact.subject, topic) }
+  claim answers.has_three_subjects(result)
+  claim every fact in result { answers.is_about(fact.subject, topic) }
 
   // The weather and the town are those of this visit.
   claim if topic is :weather { result == history.visits[@visit].weather }
   claim if topic is :town { result == history.visits[@visit].town }
 
-  answer_at(@visit, topic, @care_today else @care_last_visit, @plaque.lichen_size())
-}
-
-// The full answer of a lichen that remembers that care, and covers that many cells.
-pub fn answer_at(visit: VisitNumber, topic: Topic, care: Chore?, size: Int) -> Answer {
-  match topic {
-    :weather => history.visits[visit].weather
-    :town => history.visits[visit].town
-    :itself => [care_fact(care), size_fact(size), visitor_fact(history.age(visit))]
-  }
-}
-
-// All that the lichen would tell in its goodbye.
-pub fn farewell(visit: VisitNumber) -> Answer {
-  claim has_three_subjects(result)
-  claim every fact in result { fact.subject is :parting | :visitor | :promise }
-
-  [:goodbye, visitor_fact(history.age(visit)), :will_remember]
-}
-
-table care_fact(last_chore: Chore?) -> Fact {
-  none         => :untended
-  some(:water) => :watered
-  some(:scrub) => :scrubbed
-}
-
-table size_fact(cells: Int) -> Fact {
-  0..=14   => :speck
-  15..=49  => :small
-  50..=109 => :middling
-  else     => :broad
-}
-
-table visitor_fact(age: Int) -> Fact {
-  0..=17  => :you_young
-  18..=64 => :you_grown
-  else    => :you_old
+  answers.to_question(topic, @visit, @care_today else @care_last_visit, @plaque.lichen_size())
 }
 
 // As much of the full answer as the lichen can spell. Each answer and the goodbye come from here.
@@ -144,9 +91,9 @@ pub fn Game.ask(self, topic: Topic) -> Reply {
 }
 
 pub fn Game.goodbye(self) -> Reply {
-  claim result == @say(farewell(@visit))
+  claim result == @say(answers.farewell(@visit))
 
-  @say(farewell(@visit))
+  @say(answers.farewell(@visit))
 }
 
 // The reply that the player hears. Unlike `ask`, it's remembered if it's the lichen's first words.
@@ -233,17 +180,9 @@ pub proof fn lacking_letters_are_enough(silent: Game, grown: Game, answer: Answe
   }
 }
 
-// As much of the next visit's full answer as can be known today, or none at the last visit. It
-// reckons on a watering, and leaves out the size, which depends on chores still to do.
+// What's known today of the next visit's full answer, if there is a next visit.
 fn Game.coming_answer(self, topic: Topic) -> Answer? {
-  if @is_last_visit() { return none }
-
-  next = @visit + 1
-  match topic {
-    :weather => history.visits[next].weather
-    :town => history.visits[next].town
-    :itself => [:watered, visitor_fact(history.age(next))]
-  }
+  if @is_last_visit() { none } else { answers.foreseen(topic, @visit + 1) }
 }
 
 // New letters only arrive with the next visit, so the advice is for the answer that it'll have

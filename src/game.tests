@@ -1,3 +1,4 @@
+import ./facts { Fact }
 import ./sample_games { Chores, new_game, patch_for }
 
 const inscription = "In memory of the men and women of this mill who gave their working days"
@@ -93,7 +94,7 @@ test "it sees you grow up and grow old, and feels itself spread" (seed: Int) {
   var you = List<Fact>(), sizes = List<Fact>()
   loop {
     [_, size, visitor] = game.full_answer(:itself) else panic("it has three facts")
-    expect farewell(game.visit) == [:goodbye, visitor, :will_remember]
+    expect answers.farewell(game.visit) == [:goodbye, visitor, :will_remember]
     sizes.push(size)
     you.push(visitor)
     if game.is_last_visit() { break }

@@ -2,8 +2,9 @@
 // other and with the game. reader.tests reads the pages back.
 import unicode
 import server/scenarios
+import ./answers { Topic }
 import ./conversation
-import ./game { Game, Topic }
+import ./game { Game }
 import ./history
 import ./letters { Letters }
 import ./main { pages_of }
@@ -196,7 +197,7 @@ fn check_life(seed: u16, inscription: Str, chores: [Chores; 10]) {
       ["find", name] => reader.expect_whereabouts(page, name, spots)
       ["goodbye"] => {
         goodbye = page.cut_text("\nThen it ").0
-        check_reply(goodbye, turn.state.goodbye(), game.farewell(turn.state.visit), spots)
+        check_reply(goodbye, turn.state.goodbye(), answers.farewell(turn.state.visit), spots)
         check_no_advice(goodbye, spots)
         check_first_words(page, pages[..2 + at], spots)
       }

@@ -1,9 +1,10 @@
 // Puts what happens into prose.
 import unicode
 import unicode/wrapping
+import ./answers { Topic }
 import ./facts { Feeling }
 import ./forecast { Outlook }
-import ./game { Game, Topic }
+import ./game { Game }
 import ./history
 import ./letters { Letter, Letters }
 import ./picture
@@ -48,7 +49,7 @@ pub fn Page.show_reply(edit self, state: Game, topic: Topic, reply: Reply) {
 }
 
 pub fn Page.show_goodbye(edit self, state: Game) {
-  @show_speech("You say goodbye.", state.goodbye(), game.farewell(state.visit), state.plaque)
+  @show_speech("You say goodbye.", state.goodbye(), answers.farewell(state.visit), state.plaque)
 }
 
 fn Page.show_speech(edit self, cue: Str, reply: Reply, answer: Answer, stone: Plaque) {

@@ -1,8 +1,9 @@
 // Finds the waterings that would do the most for one question at the next visit.
 part proofs/planning
 
+import ./answers { Topic }
 import ./forecast { Outlook, Watering }
-import ./game { Game, Topic }
+import ./game { Game }
 import ./plaque { Patch }
 import ./sieve { Sieve }
 

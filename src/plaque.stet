@@ -8,6 +8,8 @@ pub const patch_width = 5
 pub const patches_per_row = 6
 pub const row_width = patch_width * patches_per_row
 
+pub type Chore = water | scrub
+
 // A cell is damp after watering and scoured after scrubbing, until the next visit.
 pub type Surface = bare | damp | scoured | covered
 

@@ -1,6 +1,6 @@
 // The plaques and games that tests share.
-import ./game { Chore, Game }
-import ./plaque { Patch, Plaque }
+import ./game { Game }
+import ./plaque { Chore, Patch, Plaque }
 
 pub fn new_plaque(inscription: Str) -> Plaque {
   Plaque.carve(inscription) else panic("it has letters")
