@@ -10,7 +10,7 @@ import ./plaque {
   times_covered,
 }
 import ./search
-import ./speech { Advice, Answer, Reply }
+import ./speech { Answer, Reply }
 
 pub const chores_per_visit = 3
 pub const growth_per_watering = 2
@@ -31,7 +31,7 @@ pub type Game {
   // The last chore that the lichen felt, in this visit and in the one before. It doesn't feel the
   // scrubbing of bare stone.
   pub readonly care_today: Chore? = none,
-  care_last_visit: Chore? = none,
+  pub readonly care_last_visit: Chore? = none,
   // Its earliest reply in words to a question.
   pub readonly first_words: FirstWords? = none,
   rng: random.Rng,
@@ -177,65 +177,6 @@ pub proof fn lacking_letters_are_enough(silent: Game, grown: Game, answer: Answe
       silent.plaque.covered_letters(),
       grown.plaque.covered_letters(),
     )
-  }
-}
-
-// What's known today of the next visit's full answer, if there is a next visit.
-fn Game.coming_answer(self, topic: Topic) -> Answer? {
-  if @is_last_visit() { none } else { answers.foreseen(topic, @visit + 1) }
-}
-
-// New letters only arrive with the next visit, so the advice is for the answer that it'll have
-// then.
-pub fn Game.advice(self, topic: Topic) -> Advice? {
-  claim if @visit == 9 { result is none }
-
-  // It's told that it will need letters just when it would be silent, and just those that it'd
-  // lack.
-  claim (result is some(:to_answer(_)))
-    == (@coming_answer(topic) is some(answer)
-      and not speech.can_speak(answer, @plaque.covered_letters()))
-  claim if result is some(:to_answer(needed)) {
-    @coming_answer(topic) is some(answer)
-      and speech.is_rightly_silent(needed, answer, @plaque.covered_letters())
-  }
-
-  speech.advice(try @coming_answer(topic), @plaque.covered_letters(), @plaque.carved_letters())
-}
-
-// A lichen that keeps its letters, and gains any that it was said to need, isn't silent at the next
-// visit. `later` is any game at that visit, whatever its size.
-pub proof fn needed_letters_are_enough(today: Game, later: Game, topic: Topic) {
-  require later.visit == today.visit + 1
-  require if topic is :itself { (later.care_today else later.care_last_visit) == :water }
-
-  // The advice went by the answer that it really has now, apart from its size.
-  claim today.coming_answer(topic) is some(answer)
-    and answer == later.full_answer(topic).filter(fact => fact.subject is not :size)
-
-  claim if today.advice(topic) returns advice {
-    if every letter in 0..26 {
-      needed = if advice is some(:to_answer(stock)) { stock.counts[letter] } else { 0 }
-      times_covered(later.plaque.cells, letter)
-        >= times_covered(today.plaque.cells, letter) + needed
-    } {
-      if later.ask(topic) returns reply { reply is not :silence(_) }
-    }
-  }
-
-  spec covered = today.plaque.covered_letters()
-  spec grown = later.plaque.covered_letters()
-  if today.coming_answer(topic) is some(answer) and today.advice(topic) returns advice {
-    if advice is some(:to_answer(needed)) {
-      speech.speaks_with_what_it_lacked(needed, answer, covered, grown)
-      speech.still_speaks(answer, grown, later.full_answer(topic), grown)
-    } else {
-      speech.still_speaks(answer, covered, later.full_answer(topic), grown)
-    }
-  }
-
-  if later.ask(topic) returns reply {
-    speech.speaks_if_it_can(reply, later.full_answer(topic), later.plaque.covered_letters())
   }
 }
 

@@ -1,6 +1,7 @@
 // Puts what happens into prose.
 import unicode
 import unicode/wrapping
+import ./advice { Advice }
 import ./answers { Topic }
 import ./facts { Feeling }
 import ./forecast { Outlook }
@@ -9,7 +10,7 @@ import ./history
 import ./letters { Letter, Letters }
 import ./picture
 import ./plaque { Patch, Plaque }
-import ./speech { Advice, Answer, Reply }
+import ./speech { Answer, Reply }
 
 const page_width = 76.0
 const reply_indent = "    "
@@ -43,8 +44,8 @@ pub fn Page.show_plaque(edit self, state: Game) {
 
 pub fn Page.show_reply(edit self, state: Game, topic: Topic, reply: Reply) {
   @show_speech(question(topic), reply, state.full_answer(topic), state.plaque)
-  if state.advice(topic) is some(advice) {
-    @say(advice_text(advice, state.plaque, history.year(state.visit + 1)))
+  if advice.after_question(state, topic) is some(given) {
+    @say(advice_text(given, state.plaque, history.year(state.visit + 1)))
   }
 }
 
@@ -90,8 +91,8 @@ pub fn Page.show_forecast(edit self, outlook: Outlook, topics: [Topic]) {
   }
 }
 
-fn advice_text(advice: Advice, stone: Plaque, year: Int) -> Text {
-  (opening, wanted) = match advice {
+fn advice_text(given: Advice, stone: Plaque, year: Int) -> Text {
+  (opening, wanted) = match given {
     :to_answer(needed) => ("To answer this in {year}, it will need", needed)
     :to_say_more(wished) => ("In {year} it could say more if it gained", wished)
   }

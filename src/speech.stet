@@ -14,10 +14,6 @@ pub type Reply =
   | grunt(sound: Text)
   | silence(lacking: Letters)
 
-pub type Advice =
-  | to_answer(Letters)  // It would be silent without these.
-  | to_say_more(Letters)
-
 pub fn Reply.spoken(self) -> Text {
   claim result.is_empty() == match self {
     :words(clauses) => search.total_fullness(clauses) == 0
@@ -60,7 +56,7 @@ pub fn Reply.fullness(self) -> Int {
   }
 }
 
-fn sentences(clauses: [Text]) -> Text {
+pub fn sentences(clauses: [Text]) -> Text {
   claim result.is_empty() == (search.total_fullness(clauses) == 0)
   claim every letter in 0..26 {
     occurrences(result.bytes, letter) == search.total_uses(clauses, letter)
@@ -265,38 +261,6 @@ pub fn reply(answer: Answer, covered: Letters, carved: Letters) -> Reply {
   :silence(lacking)
 }
 
-// Returns none if the lichen wouldn't be silent, and the plaque has no letters that would help.
-pub fn advice(answer: Answer, covered: Letters, carved: Letters) -> Advice? {
-  claim (result is some(:to_answer(_))) == not can_speak(answer, covered)
-  claim if result is some(:to_answer(needed)) { is_rightly_silent(needed, answer, covered) }
-
-  clauses: List<Text> = match reply(answer, covered, carved) {
-    :silence(lacking) => return :to_answer(lacking)
-    :grunt(_) => List.filled(answer.size, "")
-    :words(told) => told
-  }
-
-  :to_say_more(try wish(answer, clauses, covered, carved))
-}
-
-// The fewest letters that would let one clause grow fuller while the others stay as they are.
-// Returns none if the plaque has no such letters.
-fn wish(answer: Answer, clauses: [Text], covered: Letters, carved: Letters) -> Letters? {
-  var fuller = List<Text>()
-  for at, fact in answer {
-    for wording in phrasebook.wordings(fact) {
-      if search.fullness(wording) <= search.fullness(clauses[at]) { continue }
-      fuller.push(sentences(clauses[..at] + [wording] + clauses[at + 1..]))
-    }
-  }
-
-  // Of those that are equally near, the longest wins.
-  fuller.sort_by(text => -text.size)
-  goal = try nearest(fuller, covered, carved)
-  if carved.after_spelling(goal) is none { return none }
-  covered.lacking_for(goal)
-}
-
 pub fn ways_to_tell(fact: Fact) -> List<Text> {
   var ways = copy phrasebook.wordings(fact)
   ways.push("")
@@ -316,7 +280,7 @@ pub fn suitable(answer: Answer) -> List<Text> {
 }
 
 // The text that needs the fewest more letters, preferring those that the plaque can supply.
-fn nearest(texts: [Text], covered: Letters, carved: Letters) -> Text? {
+pub fn nearest(texts: [Text], covered: Letters, carved: Letters) -> Text? {
   claim if result is some(text) { texts.has(text) }
 
   texts.min_by(text => (carved.lacking_for(text).total(), covered.lacking_for(text).total()))
