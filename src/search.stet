@@ -1,5 +1,7 @@
 // Picks one wording from each of several lists, so that together they say as much as a stock of
 // letters can spell. An empty wording stands for leaving that thing unsaid.
+part proofs/searching
+
 import ./letters { Letters, occurrences }
 
 // This is more than any reply has letters, so telling one more thing beats any amount of flourish.
@@ -81,13 +83,3 @@ pub fn fullest(choices: [List<Text>], stock: Letters) -> Selection? {
 
   best
 }
-
-pub spec fn splits_at_last(picks: [Text]) -> Bool {
-  last = picks.last() else return true
-  earlier = picks[..picks.size - 1]
-  total_fullness(picks) == total_fullness(earlier) + fullness(last) and every letter in 0..26 {
-    total_uses(picks, letter) == total_uses(earlier, letter) + occurrences(last.bytes, letter)
-  }
-}
-
-pub proof fn split_at_last(picks: [Text]) { claim splits_at_last(picks) }

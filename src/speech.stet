@@ -1,4 +1,6 @@
 // How the lichen turns what it means into what it can spell.
+part proofs/speaking
+
 import ./facts { Fact }
 import ./letters { Letters, can_spell, occurrences }
 import ./phrasebook
@@ -14,222 +16,7 @@ pub type Reply =
   | grunt(sound: Text)
   | silence(lacking: Letters)
 
-pub fn Reply.spoken(self) -> Text {
-  claim result.is_empty() == match self {
-    :words(clauses) => search.total_fullness(clauses) == 0
-    :grunt(sound) => sound.is_empty()
-    :silence(_) => true
-  }
-
-  // The text has all of the reply's letters, and no others.
-  claim every letter in 0..26 {
-    occurrences(result.bytes, letter) == match self {
-      :words(clauses) => search.total_uses(clauses, letter)
-      :grunt(sound) => occurrences(sound.bytes, letter)
-      :silence(_) => 0
-    }
-  }
-
-  match self {
-    :words(clauses) => sentences(clauses)
-    :grunt(sound) => sentences([sound])
-    :silence(_) => ""
-  }
-}
-
-// Any words beat a grunt, all grunts are equal, and a grunt beats silence.
-pub spec fn fullness_of(reply: Reply) -> Int {
-  match reply {
-    :words(clauses) => search.total_fullness(clauses)
-    :grunt(_) => 1
-    :silence(_) => 0
-  }
-}
-
-pub fn Reply.fullness(self) -> Int {
-  claim result == fullness_of(self)
-
-  match self {
-    :words(clauses) => clauses.sum(clause => search.fullness(clause))
-    :grunt(_) => grunt_fullness
-    :silence(_) => 0
-  }
-}
-
-pub fn sentences(clauses: [Text]) -> Text {
-  claim result.is_empty() == (search.total_fullness(clauses) == 0)
-  claim every letter in 0..26 {
-    occurrences(result.bytes, letter) == search.total_uses(clauses, letter)
-  }
-
-  var text = ""
-  for at, clause in clauses {
-    invariant every letter in 0..26 {
-      occurrences(text.bytes, letter) == search.total_uses(clauses[..at], letter)
-    }
-
-    if clause.is_empty() { continue }
-    if not text.is_empty() { text.push(' ') }
-    text.add(clause)
-    text.push('.')
-  }
-
-  text
-}
-
-// The reply may leave facts out, but it tells nothing that isn't in the full answer.
-pub spec fn is_faithful(reply: Reply, answer: Answer) -> Bool {
-  match reply {
-    :words(clauses) => is_shortening(clauses, answer)
-    :grunt(sound) => phrasebook.grunts(answer[0].feeling).has(sound)
-    :silence(_) => true
-  }
-}
-
-pub spec fn is_shortening(clauses: [Text], answer: Answer) -> Bool {
-  clauses.size == answer.size
-    and every at, clause in clauses { clause == "" or phrasebook.wordings(answer[at]).has(clause) }
-}
-
-// If any words can be spelled, the reply is in words, and none are fuller.
-pub spec fn is_fullest(reply: Reply, answer: Answer, covered: Letters) -> Bool {
-  every rival: [Text] {
-    if is_shortening(rival, answer)
-        and search.can_spell_all(covered, rival)
-        and search.total_fullness(rival) > 0 {
-      reply is :words(clauses) and search.total_fullness(rival) <= search.total_fullness(clauses)
-    }
-  }
-}
-
-spec fn facts_told(clauses: [Text]) -> Int { clauses.count(clause => not clause.is_empty()) }
-
-spec fn letters_used(clauses: [Text]) -> Int {
-  clauses.sum(clause => clause.bytes.count(byte => byte.is_letter()))
-}
-
-// The search's score ranks replies by the facts that they tell, and then by their letters.
-pub proof fn fuller_is_more_facts_then_more_letters(a: [Text], b: [Text], answer: Answer) {
-  require is_shortening(a, answer), is_shortening(b, answer)
-
-  claim (search.total_fullness(a) > 0) == (facts_told(a) > 0)
-  claim (search.total_fullness(a) > search.total_fullness(b))
-    == (facts_told(a) > facts_told(b)
-      or (facts_told(a) == facts_told(b) and letters_used(a) > letters_used(b)))
-
-  letters_only_break_ties(a, answer)
-  letters_only_break_ties(b, answer)
-}
-
-proof fn letters_only_break_ties(clauses: [Text], answer: Answer) {
-  require is_shortening(clauses, answer)
-
-  claim search.total_fullness(clauses)
-    == facts_told(clauses) * search.worth_of_telling + letters_used(clauses)
-  claim 0 <= letters_used(clauses) < search.worth_of_telling
-  claim if facts_told(clauses) == 0 { letters_used(clauses) == 0 }
-}
-
-pub spec fn is_longest_grunt(sound: Text, answer: Answer, covered: Letters) -> Bool {
-  every rival in phrasebook.grunts(answer[0].feeling) {
-    if can_spell(covered, rival.bytes) { rival.size <= sound.size }
-  }
-}
-
-// A silent lichen can't even grunt, and lacks exactly the letters for something suitable.
-pub spec fn is_rightly_silent(lacking: Letters, answer: Answer, covered: Letters) -> Bool {
-  every sound in phrasebook.grunts(answer[0].feeling) { not can_spell(covered, sound.bytes) }
-    and any text in suitable(answer) { lacking == covered.lacking_for(text) }
-}
-
-pub spec fn can_speak(answer: Answer, covered: Letters) -> Bool {
-  any sound in phrasebook.grunts(answer[0].feeling) { can_spell(covered, sound.bytes) }
-    or any fact in answer {
-      any text in phrasebook.wordings(fact) { can_spell(covered, text.bytes) }
-    }
-}
-
-// The player always gets something: the lichen makes a sound, or there's a letter that it lacks.
-pub spec fn is_never_blank(reply: Reply) -> Bool {
-  if reply is :silence(lacking) {
-    any letter in 0..26 { lacking.counts[letter] > 0 }
-  } else {
-    not reply.spoken().is_empty()
-  }
-}
-
-// The lichen is silent only if it can spell nothing suitable.
-pub proof fn speaks_if_it_can(reply: Reply, answer: Answer, covered: Letters) {
-  require is_fullest(reply, answer, covered)
-  require if reply is :silence(lacking) { is_rightly_silent(lacking, answer, covered) }
-
-  claim if can_speak(answer, covered) { reply is not :silence(_) }
-
-  prove every at, fact in answer {
-    every text in phrasebook.wordings(fact) {
-      if can_spell(covered, text.bytes) { reply is :words(_) }
-    }
-  } by {
-    // The reply has to be as full as this wording on its own.
-    spec alone = List.filled(answer.size, "").with_item_at(at, text)
-    prove is_shortening(alone, answer)
-  }
-}
-
-// Words that can be spelled together can be spelled one at a time.
-proof fn words_show_it_can_speak(clauses: [Text], answer: Answer, covered: Letters) {
-  require is_shortening(clauses, answer), search.can_spell_all(covered, clauses)
-
-  claim if search.total_fullness(clauses) > 0 { can_speak(answer, covered) }
-
-  prove every clause in clauses { can_spell(covered, clause.bytes) }
-}
-
-pub spec fn has_gained(grown: Letters, covered: Letters, gained: Letters) -> Bool {
-  every letter in 0..26 {
-    grown.counts[letter] >= covered.counts[letter] + gained.counts[letter]
-  }
-}
-
-pub proof fn speaks_with_what_it_lacked(
-  lacking: Letters,
-  answer: Answer,
-  covered: Letters,
-  grown: Letters,
-) {
-  claim if is_rightly_silent(lacking, answer, covered) and has_gained(grown, covered, lacking) {
-    can_speak(answer, grown)
-  }
-}
-
-// More letters and more facts can't silence it, so long as its mood is the same.
-pub proof fn still_speaks(answer: Answer, covered: Letters, longer: Answer, grown: Letters) {
-  require answer[0] == longer[0], every fact in answer { longer.has(fact) }
-
-  claim if can_speak(answer, covered) and has_gained(grown, covered, Letters {}) {
-    can_speak(longer, grown)
-  }
-}
-
-// Nothing that the letters can spell for this answer is fuller than the limit.
-pub spec fn is_capped(answer: Answer, covered: Letters, limit: Int) -> Bool {
-  limit >= 0
-    and every sound in phrasebook.grunts(answer[0].feeling) {
-      if can_spell(covered, sound.bytes) { grunt_fullness <= limit }
-    }
-    and every rival: [Text] {
-      if is_shortening(rival, answer) and search.can_spell_all(covered, rival) {
-        search.total_fullness(rival) <= limit
-      }
-    }
-}
-
-pub proof fn fewer_letters_say_no_more(answer: Answer, few: Letters, many: Letters, limit: Int) {
-  claim if has_gained(many, few, Letters {}) and is_capped(answer, many, limit) {
-    is_capped(answer, few, limit)
-  }
-}
-
+// The fullest words that the covered letters can spell, or else a grunt, or else a silence.
 // `carved` is all the letters on the plaque. It only helps to choose what to call lacking.
 pub fn reply(answer: Answer, covered: Letters, carved: Letters) -> Reply {
   claim can_spell(covered, result.spoken().bytes)
@@ -279,9 +66,141 @@ pub fn suitable(answer: Answer) -> List<Text> {
   answer.flat_map(fact => phrasebook.wordings(fact)) + grunts_for(answer)
 }
 
-// The text that needs the fewest more letters, preferring those that the plaque can supply.
+// The text that needs the fewest letters that the plaque hasn't got, and among those, the fewest
+// that the lichen doesn't cover.
 pub fn nearest(texts: [Text], covered: Letters, carved: Letters) -> Text? {
   claim if result is some(text) { texts.has(text) }
 
   texts.min_by(text => (carved.lacking_for(text).total(), covered.lacking_for(text).total()))
+}
+
+pub fn Reply.spoken(self) -> Text {
+  claim result.is_empty() == match self {
+    :words(clauses) => search.total_fullness(clauses) == 0
+    :grunt(sound) => sound.is_empty()
+    :silence(_) => true
+  }
+
+  // The text has all of the reply's letters, and no others.
+  claim every letter in 0..26 {
+    occurrences(result.bytes, letter) == match self {
+      :words(clauses) => search.total_uses(clauses, letter)
+      :grunt(sound) => occurrences(sound.bytes, letter)
+      :silence(_) => 0
+    }
+  }
+
+  match self {
+    :words(clauses) => sentences(clauses)
+    :grunt(sound) => sentences([sound])
+    :silence(_) => ""
+  }
+}
+
+pub fn sentences(clauses: [Text]) -> Text {
+  claim result.is_empty() == (search.total_fullness(clauses) == 0)
+  claim every letter in 0..26 {
+    occurrences(result.bytes, letter) == search.total_uses(clauses, letter)
+  }
+
+  var text = ""
+  for at, clause in clauses {
+    invariant every letter in 0..26 {
+      occurrences(text.bytes, letter) == search.total_uses(clauses[..at], letter)
+    }
+
+    if clause.is_empty() { continue }
+    if not text.is_empty() { text.push(' ') }
+    text.add(clause)
+    text.push('.')
+  }
+
+  text
+}
+
+pub fn Reply.fullness(self) -> Int {
+  claim result == fullness_of(self)
+
+  match self {
+    :words(clauses) => clauses.sum(clause => search.fullness(clause))
+    :grunt(_) => grunt_fullness
+    :silence(_) => 0
+  }
+}
+
+// The rest of this file defines the terms that the claims use.
+
+// Any words beat a grunt, all grunts are equal, and a grunt beats silence.
+pub spec fn fullness_of(reply: Reply) -> Int {
+  match reply {
+    :words(clauses) => search.total_fullness(clauses)
+    :grunt(_) => 1
+    :silence(_) => 0
+  }
+}
+
+// The reply may leave facts out, but it tells nothing that isn't in the full answer.
+pub spec fn is_faithful(reply: Reply, answer: Answer) -> Bool {
+  match reply {
+    :words(clauses) => is_shortening(clauses, answer)
+    :grunt(sound) => phrasebook.grunts(answer[0].feeling).has(sound)
+    :silence(_) => true
+  }
+}
+
+pub spec fn is_shortening(clauses: [Text], answer: Answer) -> Bool {
+  clauses.size == answer.size
+    and every at, clause in clauses { clause == "" or phrasebook.wordings(answer[at]).has(clause) }
+}
+
+// If any words can be spelled, the reply is in words, and none are fuller.
+pub spec fn is_fullest(reply: Reply, answer: Answer, covered: Letters) -> Bool {
+  every rival: [Text] {
+    if is_shortening(rival, answer)
+        and search.can_spell_all(covered, rival)
+        and search.total_fullness(rival) > 0 {
+      reply is :words(clauses) and search.total_fullness(rival) <= search.total_fullness(clauses)
+    }
+  }
+}
+
+pub spec fn is_longest_grunt(sound: Text, answer: Answer, covered: Letters) -> Bool {
+  every rival in phrasebook.grunts(answer[0].feeling) {
+    if can_spell(covered, rival.bytes) { rival.size <= sound.size }
+  }
+}
+
+// A silent lichen can't even grunt, and lacks exactly the letters for something suitable.
+pub spec fn is_rightly_silent(lacking: Letters, answer: Answer, covered: Letters) -> Bool {
+  every sound in phrasebook.grunts(answer[0].feeling) { not can_spell(covered, sound.bytes) }
+    and any text in suitable(answer) { lacking == covered.lacking_for(text) }
+}
+
+pub spec fn can_speak(answer: Answer, covered: Letters) -> Bool {
+  any sound in phrasebook.grunts(answer[0].feeling) { can_spell(covered, sound.bytes) }
+    or any fact in answer {
+      any text in phrasebook.wordings(fact) { can_spell(covered, text.bytes) }
+    }
+}
+
+// The player always gets something: the lichen makes a sound, or there's a letter that it lacks.
+pub spec fn is_never_blank(reply: Reply) -> Bool {
+  if reply is :silence(lacking) {
+    any letter in 0..26 { lacking.counts[letter] > 0 }
+  } else {
+    not reply.spoken().is_empty()
+  }
+}
+
+// Nothing that the letters can spell for this answer is fuller than the limit.
+pub spec fn is_capped(answer: Answer, covered: Letters, limit: Int) -> Bool {
+  limit >= 0
+    and every sound in phrasebook.grunts(answer[0].feeling) {
+      if can_spell(covered, sound.bytes) { grunt_fullness <= limit }
+    }
+    and every rival: [Text] {
+      if is_shortening(rival, answer) and search.can_spell_all(covered, rival) {
+        search.total_fullness(rival) <= limit
+      }
+    }
 }
