@@ -1,9 +1,7 @@
 // Finds the fullest opening that a stock of letters can spell, without trying them one at a time.
 import masks
 import ./letters { Letter }
-
-// A count for each letter, padded to fill a vector. No lichen grows to more than 177 cells.
-pub type Counts = [u8; 32]
+import ./packed { Counts }
 
 // One way to tell each fact of an answer but the last.
 pub data Opening { counts: Counts = [0; 32], fullness: Size = 0 }

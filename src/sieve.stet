@@ -4,7 +4,8 @@ part proofs/sieving
 
 import ./facts { Fact, Feeling }
 import ./letters { Letters, occurrences }
-import ./openings { Counts, Index, Opening }
+import ./openings { Index, Opening }
+import ./packed { Counts }
 import ./phrasebook
 import ./search
 import ./speech { Answer }
@@ -41,7 +42,7 @@ fn Grunts.of(feeling: Feeling) -> Grunts {
 fn Way.of(text: Text) -> Way {
   claim result.text == text
 
-  Way { text, counts: packed(Letters.in_text(text)), fullness: search.fullness(text) }
+  Way { text, counts: packed.of(Letters.in_text(text)), fullness: search.fullness(text) }
 }
 
 fn ways_of(texts: [Text]) -> List<Way> {
@@ -100,18 +101,17 @@ fn openings_of(told: [Fact]) -> List<Opening> {
 fn followed_by(start: Opening, way: Way) -> Opening {
   claim is_joined(result, start, way)
 
-  var counts = start.counts
-  for at in 0..32 { counts[at] += way.counts[at] }
+  counts = packed.plus(start.counts, way.counts)
   Opening { counts, fullness: start.fullness + way.fullness }
 }
 
 pub fn Sieve.might_beat(edit self, answer: Answer, covered: Letters, to_beat: Int) -> Bool {
   claim result or speech.is_capped(answer, covered, to_beat)
 
-  stock = packed(covered)
+  stock = packed.of(covered)
   if to_beat < speech.grunt_fullness {
     grunts = ways_to_grunt(answer[0].feeling)
-    if grunts.any(grunt => has_all(stock, grunt.counts)) { return true }
+    if grunts.any(grunt => packed.has_all(stock, grunt.counts)) { return true }
   }
 
   // A watering can change what the lichen has to say of itself.
@@ -134,8 +134,8 @@ simd fn Sieve.words_might_beat(self, answer: Answer, stock: Counts, to_beat: Int
     invariant every tried in ways[..at] { cannot_win(tried, @earlier_facts, stock, to_beat) }
 
     if ceiling + way.fullness <= to_beat { break }
-    if has_all(stock, way.counts)
-        and @fullest_opening(minus(stock, way.counts)) + way.fullness > to_beat {
+    if packed.has_all(stock, way.counts)
+        and @fullest_opening(packed.minus(stock, way.counts)) + way.fullness > to_beat {
       return true
     }
   }
@@ -148,34 +148,4 @@ inline fn Sieve.fullest_opening(self, stock: Counts) -> Size {
   claim is_limit(result, @earlier_facts, stock)
 
   @index.fullest(stock)
-}
-
-fn packed(stock: Letters) -> Counts {
-  claim every at in 0..32 {
-    result[at] == if at < 26 { stock.counts[at] } else { 0 }
-  }
-
-  var counts: Counts = [0; 32]
-  for letter in 0..26 { counts[letter] = u8(stock.counts[letter]) }
-  counts
-}
-
-// With a bit for each letter, it's one vector compare.
-inline fn has_all(stock: Counts, wanted: Counts) -> Bool {
-  claim if fits(wanted, stock) { result }
-
-  var lacking: u32 = 0
-  for at in 0..32 {
-    lacking |= if wanted[at] > stock[at] { u32(1) << at } else { 0 }
-  }
-
-  lacking == 0
-}
-
-inline fn minus(stock: Counts, used: Counts) -> Counts {
-  claim every at in 0..32 { result[at] == stock[at] - used[at] }
-
-  var left = stock
-  for at in 0..32 { left[at] -= used[at] }
-  left
 }

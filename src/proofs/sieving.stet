@@ -11,10 +11,6 @@ spec fn has_way(ways: [Way], text: Text) -> Bool {
   any way in ways { way.text == text }
 }
 
-spec fn fits(wanted: Counts, stock: Counts) -> Bool {
-  every at in 0..32 { wanted[at] <= stock[at] }
-}
-
 spec fn tells(text: Text, fact: Fact) -> Bool { text == "" or phrasebook.wordings(fact).has(text) }
 
 spec fn tells_each(clauses: [Text], told: [Fact]) -> Bool {
@@ -56,9 +52,11 @@ spec fn is_limit(limit: Int, told: [Fact], stock: Counts) -> Bool {
 // The same holds of the replies that end in this way.
 spec fn cannot_win(last: Way, earlier: [Fact], stock: Counts, to_beat: Int) -> Bool {
   every rival: [Text] {
-    if fits(last.counts, stock) and tells_each(rival, earlier) and every letter in 0..26 {
-      search.total_uses(rival, letter) + last.counts[letter] <= stock[letter]
-    } {
+    if packed.is_enough(stock, last.counts)
+        and tells_each(rival, earlier)
+        and every letter in 0..26 {
+          search.total_uses(rival, letter) + last.counts[letter] <= stock[letter]
+        } {
       search.total_fullness(rival) + last.fullness <= to_beat
     }
   }
