@@ -1,4 +1,8 @@
 // Finds the fullest opening that a stock of letters can spell, without trying them one at a time.
+//
+// The openings are sorted, fullest first, and each has a bit in a mask. For each letter and count,
+// a mask marks the openings that need no more of that letter. So those that a stock can spell are
+// marked in all 26 of its masks, and the first of them is the fullest.
 import masks
 import ./letters { Letter }
 import ./packed { Counts }
@@ -86,27 +90,27 @@ fn affordable_mask(openings: [Opening], letter: Letter, count: Int) -> Mask {
   mask
 }
 
-// Returns the fullness of that opening, or 0 if there's none.
-pub inline fn Index.fullest(self, stock: Counts) -> Size {
+// The fullness of the fullest opening that the stock can spell, or 0 if there's none.
+pub inline fn Index.top_fullness(self, stock: Counts) -> Size {
   claim every opening: Opening {
     if @has(opening) and opening.is_within(stock) { opening.fullness <= result }
   }
 
   var best: Size = 0
-  for block in @blocks { best = max(best, block.fullest(stock)) }
+  for block in @blocks { best = max(best, block.top_fullness(stock)) }
 
   best
 }
 
-spec fn Block.is_capped(self, stock: Counts, limit: Int) -> Bool {
+spec fn Block.has_none_above(self, stock: Counts, limit: Int) -> Bool {
   every opening in @openings {
     if opening.is_within(stock) { opening.fullness <= limit }
   }
 }
 
 // A plan spends most of its time here.
-inline fn Block.fullest(self, stock: Counts) -> Size {
-  claim @is_capped(stock, result)
+inline fn Block.top_fullness(self, stock: Counts) -> Size {
+  claim @has_none_above(stock, result)
 
   var left: Mask = [u64.max_value(); mask_words]
   for letter in 0..26 {

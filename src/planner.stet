@@ -94,9 +94,10 @@ fn fullest_plan(
       if total.is_sum_of(outlook, []) { total == outlook }
     }
 
-    if not sieve.might_beat(outlook.full_answer(topic), outlook.sure_letters(), to_beat) {
-      return none
-    }
+    // A watering can change what the lichen has to say of itself.
+    answer = outlook.full_answer(topic)
+    sieve.refit(answer)
+    if not sieve.might_beat(answer, outlook.sure_letters(), to_beat) { return none }
 
     fullness = outlook.reply(topic).fullness()
     return if fullness > to_beat { Plan { waterings: [], fullness } } else { none }

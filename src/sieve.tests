@@ -1,7 +1,9 @@
+// packed.stet says why a lichen has 177 letters at most.
 type Owned = List<letters.Letter> where it.size <= 177
 
 fn expect_exact(edit sieve: Sieve, answer: Answer, stock: Letters) {
   fullness = speech.reply(answer, stock, stock).fullness()
+  sieve.refit(answer)
   expect sieve.might_beat(answer, stock, fullness - 1)
   expect not sieve.might_beat(answer, stock, fullness)
 }

@@ -30,7 +30,7 @@ pub fn reply(answer: Answer, covered: Letters, carved: Letters) -> Reply {
     is_capped(answer, covered, limit) == (fullness_of(result) <= limit)
   }
 
-  choices = answer.map(fact => ways_to_tell(fact))
+  choices = answer.map(fact => choices_for(fact))
   best = search.fullest(choices, covered) else panic("saying nothing takes no letters")
   proof words_show_it_can_speak(best.picks, answer, covered)
   if best.fullness > 0 { return :words(best.picks) }
@@ -48,7 +48,8 @@ pub fn reply(answer: Answer, covered: Letters, carved: Letters) -> Reply {
   :silence(lacking)
 }
 
-pub fn ways_to_tell(fact: Fact) -> List<Text> {
+// The fact's wordings, and an empty one for leaving it unsaid.
+pub fn choices_for(fact: Fact) -> List<Text> {
   var ways = copy phrasebook.wordings(fact)
   ways.push("")
   ways
