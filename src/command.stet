@@ -2,12 +2,13 @@
 import unicode
 import ./answers { Topic }
 import ./letters { Letter }
+import ./patch_names { PatchNames }
 import ./plaque { Chore }
 
 pub type Command =
   | ask(Topic)
-  | tend(Chore, patch_names: List<Text>)
-  | imagine(patch_names: List<Text>)
+  | tend(Chore, PatchNames)
+  | imagine(PatchNames)
   | plan(Topic?)
   | find(Letter?)
   | look
@@ -31,9 +32,9 @@ fn read_words(line: Str) -> Command {
   words = words_in(lowered, char => is_letter_or_digit(char))
   match words {
     [] => :blank
-    ["water", ..] => :tend(:water, patch_names(words[1..], line))
-    ["scrub", ..] => :tend(:scrub, patch_names(words[1..], line))
-    ["imagine", ..] => :imagine(patch_names(words[1..], line))
+    ["water", ..] => :tend(:water, patch_names.read(words[1..], line))
+    ["scrub", ..] => :tend(:scrub, patch_names.read(words[1..], line))
+    ["imagine", ..] => :imagine(patch_names.read(words[1..], line))
     ["plan", ..] => :plan(topic_of(words[1..]))
     ["find", ..] => :find(letter_sought(line))
     ["look", ..] | ["letters"] => :look
@@ -57,18 +58,6 @@ fn letter_sought(line: Str) -> Letter? {
     words_in(line, char => is_letter_or_digit(char) or plaque.carved_letter("{char}") is not none)
   [_, word] = words else return none
   plaque.carved_letter(word)
-}
-
-// A slip anywhere in the line counts as a name that no patch has, so it cancels the line too.
-fn patch_names(words: [Str], line: Str) -> List<Text> {
-  var names = words.filter(word => word is not "and" | "patch" | "patches").map(word => "{word}")
-  if line.chars.first_where(char => is_slip(char)) is some(slip) { names.push("{slip}") }
-  names
-}
-
-fn is_slip(char: Char) -> Bool {
-  not char.is_space()
-    and char is not 'A'..='Z' | 'a'..='z' | '0'..='9' | ',' | '.' | ';' | ':' | '!' | '?' | '-'
 }
 
 // The first topic that matches wins, since any question may have "you" in it.

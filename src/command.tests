@@ -46,15 +46,20 @@ test "a question with 'you' and no other cue is about the lichen" {
 }
 
 test "a chore takes any number of patches" {
-  expect parse("Water B2, and c3") == :tend(:water, ["b2", "c3"])
-  expect parse("scrub patch a1") == :tend(:scrub, ["a1"])
-  expect parse("scrub") == :tend(:scrub, [])
+  expect parse("Water B2, and c3") == :tend(:water, :listed(["b2", "c3"]))
+  expect parse("scrub patch a1") == :tend(:scrub, :listed(["a1"]))
+  expect parse("scrub") == :tend(:scrub, :listed([]))
+}
+
+test "a stray character garbles the names, wherever it stands" {
+  expect parse(each("scrub E1@", "# scrub E1", "scrub B2 & C2")) == :tend(:scrub, :garbled)
+  expect parse("imagine #") == :imagine(:garbled)
 }
 
 test "imagine reads its names as water does, with or without a question mark" {
-  expect parse("Imagine patches b1 and D2{each("", "?")}") == :imagine(["b1", "d2"])
-  expect parse(each("imagine", "imagine?")) == :imagine([])
-  expect parse("imagine the weather") == :imagine(["the", "weather"])
+  expect parse("Imagine patches b1 and D2{each("", "?")}") == :imagine(:listed(["b1", "d2"]))
+  expect parse(each("imagine", "imagine?")) == :imagine(:listed([]))
+  expect parse("imagine the weather") == :imagine(:listed(["the", "weather"]))
   expect parse("Can you imagine the weather?") == :ask(:weather)
 }
 

@@ -4,6 +4,7 @@ import ./command
 import ./forecast { Outlook }
 import ./game { Game, Refusal }
 import ./narrator { Page }
+import ./patch_names { PatchNames }
 import ./planner
 import ./plaque { Chore, Patch, Plaque, same_inscription }
 
@@ -40,7 +41,7 @@ pub fn respond(edit state: Game, line: Str, edit page: Page) -> Outcome {
   // Whatever is typed, the lichen loses a cell only if the line says to scrub that cell's patch.
   claim every at, before in old state.plaque.cells {
     if before.surface is :covered and state.plaque.cells[at].surface is not :covered {
-      command.parse(line) is :tend(:scrub, names) and is_named(old state.plaque, names, at)
+      command.parse(line) is :tend(:scrub, names) and names.hold(old state.plaque, at)
     }
   }
 
@@ -128,34 +129,29 @@ fn show_help(edit page: Page) {
   )
 }
 
-pub spec fn is_named(stone: Plaque, names: [Text], at: Int) -> Bool {
-  any name in names { stone.patch_named(name) is some(patch) and patch.holds(at) }
-}
-
-pub spec fn keeps_to_names(before: Game, after: Game, names: [Text]) -> Bool {
-  if any name in names { before.plaque.patch_named(name) is none } {
+pub spec fn keeps_to_names(before: Game, after: Game, names: PatchNames) -> Bool {
+  if names.are_mistyped(before.plaque) {
     identical(after, before)
   } else {
     after.plaque.cells.size == before.plaque.cells.size and every at, cell in before.plaque.cells {
-      after.plaque.cells[at].surface == cell.surface or is_named(before.plaque, names, at)
+      after.plaque.cells[at].surface == cell.surface or names.hold(before.plaque, at)
     }
   }
 }
 
-fn tend(edit state: Game, chore: Chore, names: [Text], edit page: Page) {
+fn tend(edit state: Game, chore: Chore, names: PatchNames, edit page: Page) {
   claim same_inscription(old state.plaque.cells, state.plaque.cells)
   claim state.visit == old state.visit
   claim state.first_words == old state.first_words
   claim keeps_to_names(old state, state, names)
   claim every at, before in old state.plaque.cells {
     if before.surface is :covered and state.plaque.cells[at].surface is not :covered {
-      chore is :scrub and is_named(old state.plaque, names, at)
+      chore is :scrub and names.hold(old state.plaque, at)
     }
   }
 
-  // One mistyped name cancels the whole line, since scrubbing can't be undone.
-  patches = names.filter_map(name => state.plaque.patch_named(name))
-  if patches.is_empty() or patches.size < names.size {
+  patches = names.look_up(state.plaque) else []
+  if patches.is_empty() {
     page.say(naming_hint(state.plaque, chore.name))
     return
   }
@@ -172,9 +168,8 @@ fn tend(edit state: Game, chore: Chore, names: [Text], edit page: Page) {
   }
 }
 
-fn imagine(state: Game, names: [Text], edit page: Page) {
-  patches = names.filter_map(name => state.plaque.patch_named(name))
-  if patches.size < names.size {
+fn imagine(state: Game, names: PatchNames, edit page: Page) {
+  patches = names.look_up(state.plaque) else {
     page.say(naming_hint(state.plaque, "imagine"))
     return
   }
