@@ -1,5 +1,5 @@
 import ./letters { Letters }
-import ./plaque { Cell }
+import ./plaque { Cell, Patch }
 import ./sample_games { new_game }
 
 // Plays a whole life, and counts the letters that the lichen speaks.

@@ -29,16 +29,16 @@ fn read_plaque(edit input: io.Reader) -> Plaque? {
     line = try read_line(edit input)
     inscription = if unicode.trim(line).is_empty() { conversation.usual_inscription } else { line }
     if Plaque.carve(inscription) is some(carved) { return carved }
-    Console.print("The lichen will need at least one letter from A to Z. What does it say?")
+    Console.print(narrator.no_letters_hint)
   }
 }
 
 fn play(seed: Int) {
   var input = io.stdin()
-  print(conversation.introduction())
+  print(narrator.introduction())
   carved = read_plaque(edit input) else return
   var state = Game.new(carved, seed)
-  print(conversation.first_visit(state))
+  print(narrator.first_visit(state))
 
   while read_line(edit input) is some(line) {
     var page = Page {}

@@ -1,15 +1,17 @@
 // Puts what happens into prose.
+part narrator/help
+
 import unicode
 import unicode/wrapping
 import ./advice { Advice }
 import ./answers { Topic }
 import ./facts { Feeling }
 import ./forecast { Outlook }
-import ./game { Game }
+import ./game { Game, Refusal }
 import ./history
 import ./letters { Letter, Letters }
 import ./picture
-import ./plaque { Patch, Plaque }
+import ./plaque { Chore, Patch, Plaque }
 import ./speech { Answer, Reply }
 
 const page_width = 76.0
@@ -49,8 +51,18 @@ pub fn Page.show_reply(edit self, state: Game, topic: Topic, reply: Reply) {
   }
 }
 
-pub fn Page.show_goodbye(edit self, state: Game) {
+pub fn Page.show_parting(edit self, state: Game) {
   @show_speech("You say goodbye.", state.goodbye(), answers.farewell(state.visit), state.plaque)
+  @show_first_words(state)
+  @skip_line()
+  @say(
+    if state.is_last_visit() {
+      "Your granddaughter comes back and asks who you were talking to. You tell her. After a while, "
+        + "she unscrews her water bottle."
+    } else {
+      "You go off down the lane, and leave the plaque to the weather."
+    }
+  )
 }
 
 fn Page.show_speech(edit self, cue: Str, reply: Reply, answer: Answer, stone: Plaque) {
@@ -58,7 +70,7 @@ fn Page.show_speech(edit self, cue: Str, reply: Reply, answer: Answer, stone: Pl
   if reply is not :silence(_) { @quote(reply) }
 }
 
-pub fn Page.show_first_words(edit self, state: Game) {
+fn Page.show_first_words(edit self, state: Game) {
   first = state.first_words else return
   first_words = "the first words that it ever said to you, in {history.year(first.visit)}"
   reply = state.say_again(first)
@@ -72,6 +84,25 @@ pub fn Page.show_first_words(edit self, state: Game) {
 }
 
 fn Page.quote(edit self, reply: Reply) { @say("\"{reply.spoken()}\"", indent: reply_indent) }
+
+pub fn Page.show_chore(edit self, chore: Chore, patch: Patch, has_shrunk: Bool, chores_left: Int) {
+  done = match chore {
+    :water => "You water {patch.name()}. The lichen will make for the damp."
+    :scrub if has_shrunk => "You scrub {patch.name()}. The crumbs will take root elsewhere."
+    :scrub => "You scrub {patch.name()}. Nothing will settle there this decade."
+  }
+
+  @say("{done} ({chores_left.with_noun("chore", "chores")} left)")
+}
+
+pub fn Page.show_refusal(edit self, refusal: Refusal, chore: Chore, patch: Patch) {
+  @say(match refusal {
+    :out_of_daylight => "It's too dark now to {chore.name} {patch.name()}. That will have to wait."
+    :already_done => "There's no need to {chore.name} {patch.name()} again today."
+    :already_covered => "The lichen already covers all of {patch.name()}."
+    :no_more_visits => "You are past chores now. Stay and talk, and then say \"goodbye\"."
+  })
+}
 
 pub fn Page.show_plan(edit self, patches: [Patch]) {
   names = series(patches.map(patch => patch.name()))
