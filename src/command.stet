@@ -1,6 +1,7 @@
 // Works out what the player wants from a line of ordinary words.
 import unicode
 import ./answers { Topic }
+import ./carving
 import ./letters { Letter }
 import ./patch_names { PatchNames }
 import ./plaque { Chore }
@@ -55,9 +56,9 @@ fn is_letter_or_digit(char: Char) -> Bool { unicode.is_letter(char) or char.is_d
 // Unicode doesn't call a sign such as Ⓐ or Ⅴ a letter, but it's carved as one.
 fn letter_sought(line: Str) -> Letter? {
   words =
-    words_in(line, char => is_letter_or_digit(char) or plaque.carved_letter("{char}") is not none)
+    words_in(line, char => is_letter_or_digit(char) or carving.carved_letter("{char}") is not none)
   [_, word] = words else return none
-  plaque.carved_letter(word)
+  carving.carved_letter(word)
 }
 
 // The first topic that matches wins, since any question may have "you" in it.

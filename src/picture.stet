@@ -1,7 +1,8 @@
 // Draws the plaque as lines of text. Each cell is two columns wide.
 import unicode
+import ./carving { cell_columns }
 import ./letters
-import ./plaque { Cell, Plaque, Surface, cell_columns, patch_width, patches_per_row, row_width }
+import ./plaque { Cell, Plaque, Surface, patch_width, patches_per_row, row_width }
 
 pub const legend = "a▒ lichen    A  bare    A~ watered    A_ scrubbed"
 

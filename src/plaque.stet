@@ -1,9 +1,8 @@
 // The memorial plaque: an inscription carved on a grid of cells, some of them under the lichen.
 import random
-import unicode
+import ./carving
 import ./letters { Letter, Letters }
 
-pub const cell_columns = 2  // How wide a cell is on the screen.
 pub const patch_width = 5
 pub const patches_per_row = 6
 pub const row_width = patch_width * patches_per_row
@@ -13,7 +12,7 @@ pub type Chore = water | scrub
 // A cell is damp after watering and scoured after scrubbing, until the next visit.
 pub type Surface = bare | damp | scoured | covered
 
-// `letter` is what the lichen gains by covering the glyph, so it's E for É, and none for a digit.
+// `letter` is what the lichen gains by covering the glyph.
 pub data Cell { glyph: Text = " ", letter: Letter? = none, surface: Surface = :bare }
 
 // The cells are in reading order.
@@ -31,95 +30,15 @@ pub fn Patch.name(self) -> Text {
 // Wraps and centers the inscription. Returns none if it has no letter that the lichen could use.
 pub fn Plaque.carve(inscription: Str) -> Plaque? {
   var cells = List<Cell>()
-  for line in wrapped(carved_words(inscription)) {
+  for line in carving.lines(inscription, row_width) {
     margin = row_width - line.size
     cells.grow_by(margin / 2, Cell {})
-    cells.extend(line)
+    for glyph in line { cells.push(Cell { glyph: glyph.text, letter: glyph.letter }) }
     cells.grow_by(margin - margin / 2, Cell {})
   }
 
   if cells.all(cell => cell.letter is none) { return none }
   Plaque { cells }
-}
-
-// The letter that the text would give, if it would be carved as just one cell.
-pub fn carved_letter(text: Str) -> Letter? {
-  words = carved_words(text)
-  [[cell]] = words else return none
-  cell.letter
-}
-
-fn carved_words(inscription: Str) -> List<List<Cell>> {
-  var visible = ""
-  for char in inscription.chars {
-    if char.is_space() or unicode.is_printable(char) { visible.add(as_carved(char)) }
-  }
-
-  capitals = unicode.upper(unicode.nfc(visible))
-  unicode.words(capitals).map(word => glyphs_in(word).map(glyph => carved_cell(glyph)))
-}
-
-// A character that's wider than a cell, such as a Hindi conjunct, carries on in the next.
-fn glyphs_in(word: Str) -> List<Text> {
-  var glyphs = List<Text>()
-  for grapheme in unicode.graphemes(word) {
-    var glyph = ""
-    for char in grapheme.chars {
-      width = unicode.char_width(char)
-      if not glyph.is_empty()
-          and width > 0
-          and unicode.display_width("{glyph}{char}") > cell_columns {
-        glyphs.push(replace(edit glyph, ""))
-      }
-
-      glyph.push_char(char)
-    }
-
-    glyphs.push(glyph)
-  }
-
-  glyphs
-}
-
-// A styled or joined letter, such as Ｒ or ﬆ, is carved plain, so that the lichen can use it.
-// Anything else stays as it is, since its plain form may mean something else: 10² would be 102.
-fn as_carved(char: Char) -> Text {
-  plain = unicode.nfkc("{char}")
-  has_letter = unicode.nfd(unicode.upper(plain)).chars.any(part => plain_letter(part) is not none)
-  if has_letter { plain } else { "{char}" }
-}
-
-fn carved_cell(glyph: Str) -> Cell {
-  base = unicode.nfd(glyph).chars.first() else panic("a glyph isn't empty")
-  Cell { glyph, letter: plain_letter(base) }
-}
-
-// Takes a capital whose accents have been split off. Unicode doesn't split off a stroke.
-fn plain_letter(capital: Char) -> Letter? {
-  letters.letter_of(match capital {
-    'Ø' => 'O'
-    'Ł' => 'L'
-    'Đ' => 'D'
-    'Ħ' => 'H'
-    else => try u8.of(Int(capital))
-  })
-}
-
-// A word that's longer than a row carries on in the next.
-fn wrapped(words: [List<Cell>]) -> List<List<Cell>> {
-  var lines = List<List<Cell>>()
-  for word in words {
-    for piece in word.chunks(row_width) {
-      if edit lines.last() is some(line) and line.size + 1 + piece.size <= row_width {
-        line.push(Cell {})
-        line.extend(piece)
-      } else {
-        lines.push(copy piece)
-      }
-    }
-  }
-
-  lines
 }
 
 // Finds a patch by its name, such as B2 or b2.
