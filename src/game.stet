@@ -6,8 +6,8 @@ import ./answers { Topic }
 import ./history { VisitNumber }
 import ./letters { occurrences }
 import ./plaque {
-  Cell, Chore, Patch, Plaque, Surface, cells_that_are, gain, open_cells, same_inscription,
-  times_covered,
+  Cell, Chore, Patch, Plaque, Surface, cells_that_are, count_cells, gain, open_cells,
+  same_inscription, times_on,
 }
 import ./search
 import ./speech { Answer, Reply }

@@ -60,12 +60,8 @@ pub fn Plaque.carved_letters(self) -> Letters {
   found
 }
 
-pub spec fn times_covered(cells: [Cell], letter: Int) -> Int {
-  cells.count(cell => cell.surface is :covered and cell.letter is some(carved) and carved == letter)
-}
-
 pub fn Plaque.covered_letters(self) -> Letters {
-  claim every letter in 0..26 { result.counts[letter] == times_covered(@cells, letter) }
+  claim every letter in 0..26 { result.counts[letter] == times_on(@cells, :covered, letter) }
 
   letters_on(@cells, :covered)
 }
@@ -104,11 +100,7 @@ pub spec fn gain(before: [Cell], after: [Cell]) -> Int {
   cells_that_are(after, :covered) - cells_that_are(before, :covered)
 }
 
-pub fn Plaque.lichen_size(self) -> Size {
-  claim result == cells_that_are(@cells, :covered)
-
-  @cells.count(cell => cell.surface is :covered)
-}
+pub fn Plaque.lichen_size(self) -> Size { count_cells(@cells, :covered) }
 
 // The patches where the letter lies on one of those surfaces, in reading order.
 pub fn Plaque.patches_with(self, letter: Letter, surfaces: [Surface]) -> List<Patch> {

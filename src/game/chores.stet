@@ -53,7 +53,7 @@ pub fn Game.tend(edit self, chore: Chore, patch: Patch) {
       @care_today = :water
     }
     :scrub => {
-      loosened = @plaque.cells_in(patch).count(cell => cell.surface is :covered)
+      loosened = count_cells(@plaque.cells_in(patch), :covered)
       @plaque.scrub(patch)
       @extra_growth += loosened
       if loosened > 0 { @care_today = :scrub }

@@ -27,15 +27,18 @@ pub fn Game.hear(edit self, topic: Topic) -> Reply {
 // word for word or not at all.
 pub fn Game.say_again(self, first: FirstWords) -> Reply {
   claim every letter in 0..26 {
-    occurrences(result.spoken().bytes, letter) <= times_covered(@plaque.cells, letter)
+    occurrences(result.spoken().bytes, letter) <= times_on(@plaque.cells, :covered, letter)
   }
 
   // It says them whenever it can, and otherwise lacks exactly the letters that are missing.
-  claim if every letter in 0..26 { first.uses(letter) <= times_covered(@plaque.cells, letter) } {
+  claim if every letter in 0..26 {
+    first.uses(letter) <= times_on(@plaque.cells, :covered, letter)
+  } {
     result is :words(clauses) and clauses == first.clauses
   } else {
     result is :silence(missing) and every letter in 0..26 {
-      missing.counts[letter] == max(first.uses(letter) - times_covered(@plaque.cells, letter), 0)
+      missing.counts[letter]
+        == max(first.uses(letter) - times_on(@plaque.cells, :covered, letter), 0)
     }
   }
 

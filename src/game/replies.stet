@@ -5,7 +5,7 @@ part of game
 pub fn Game.say(self, answer: Answer) -> Reply {
   // No reply uses a letter more often than the lichen covers it.
   claim every letter in 0..26 {
-    occurrences(result.spoken().bytes, letter) <= times_covered(@plaque.cells, letter)
+    occurrences(result.spoken().bytes, letter) <= times_on(@plaque.cells, :covered, letter)
   }
 
   claim speech.is_faithful(result, answer)

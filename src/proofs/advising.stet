@@ -1,7 +1,7 @@
 // Follows the advice through to the next visit.
 part of advice
 
-import ../plaque { times_covered }
+import ../plaque { times_on }
 
 // A lichen that keeps its letters, and gains any that it was said to need, isn't silent at the next
 // visit. `later` is any game at that visit, whatever its size.
@@ -16,8 +16,8 @@ pub proof fn needed_letters_are_enough(today: Game, later: Game, topic: Topic) {
   claim if after_question(today, topic) returns given {
     if every letter in 0..26 {
       needed = if given is some(:to_answer(stock)) { stock.counts[letter] } else { 0 }
-      times_covered(later.plaque.cells, letter)
-        >= times_covered(today.plaque.cells, letter) + needed
+      times_on(later.plaque.cells, :covered, letter)
+        >= times_on(today.plaque.cells, :covered, letter) + needed
     } {
       if later.ask(topic) returns reply { reply is not :silence(_) }
     }

@@ -2,7 +2,7 @@
 // because a claim can't call Game.pass_decade itself.
 part of forecast
 
-import ../plaque { Cell, Surface, same_inscription, times_covered, times_on }
+import ../plaque { Cell, Surface, same_inscription, times_on }
 
 pub data Arrival { later: Game, foretold: Reply, heard: Reply }
 
@@ -12,7 +12,7 @@ pub fn arrive(today: Game, topic: Topic) -> Arrival {
 
   claim result.later.full_answer(topic) == Outlook.of(today).full_answer(topic)
   claim every letter in 0..26 {
-    times_covered(result.later.plaque.cells, letter)
+    times_on(result.later.plaque.cells, :covered, letter)
       >= Outlook.of(today).sure_letters().counts[letter]
   }
 
@@ -43,12 +43,12 @@ proof fn keeps_and_gains(before: [Cell], after: [Cell]) {
   require same_inscription(before, after), covers_all(before, after, :covered)
 
   claim every letter in 0..26 {
-    times_covered(after, letter) >= times_on(before, :covered, letter)
+    times_on(after, :covered, letter) >= times_on(before, :covered, letter)
   }
 
   claim if covers_all(before, after, :damp) {
     every letter in 0..26 {
-      times_covered(after, letter)
+      times_on(after, :covered, letter)
         >= times_on(before, :covered, letter) + times_on(before, :damp, letter)
     }
   }

@@ -6,8 +6,8 @@ part of game
 pub proof fn lacking_letters_are_enough(silent: Game, grown: Game, answer: Answer) {
   claim if silent.say(answer) returns :silence(lacking) {
     if every letter in 0..26 {
-      times_covered(grown.plaque.cells, letter)
-        >= times_covered(silent.plaque.cells, letter) + lacking.counts[letter]
+      times_on(grown.plaque.cells, :covered, letter)
+        >= times_on(silent.plaque.cells, :covered, letter) + lacking.counts[letter]
     } {
       if grown.say(answer) returns reply { reply is not :silence(_) }
     }
@@ -31,7 +31,8 @@ pub proof fn kept_letters_are_enough(
   first: FirstWords,
 ) {
   require every letter in 0..26 {
-    times_covered(later.plaque.cells, letter) >= times_covered(earlier.plaque.cells, letter)
+    times_on(later.plaque.cells, :covered, letter)
+      >= times_on(earlier.plaque.cells, :covered, letter)
   }
 
   claim if earlier.say(answer) returns :words(clauses) and clauses == first.clauses {
