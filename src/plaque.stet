@@ -1,4 +1,6 @@
 // The memorial plaque: an inscription carved on a grid of cells, some of them under the lichen.
+part plaque/counting, plaque/growth
+
 import random
 import ./carving
 import ./letters { Letter, Letters }
@@ -51,57 +53,6 @@ pub fn Plaque.patch_named(self, name: Str) -> Patch? {
 
 pub fn Plaque.last_patch(self) -> Patch { patch_at(@cells.size - 1) }
 
-pub fn Plaque.carved_letters(self) -> Letters {
-  var found = Letters {}
-  for cell in @cells {
-    if cell.letter is some(letter) { found.counts[letter] += 1 }
-  }
-
-  found
-}
-
-pub fn Plaque.covered_letters(self) -> Letters {
-  claim every letter in 0..26 { result.counts[letter] == times_on(@cells, :covered, letter) }
-
-  letters_on(@cells, :covered)
-}
-
-pub spec fn times_on(cells: [Cell], surface: Surface, letter: Int) -> Int {
-  cells.count(cell => cell.surface == surface and cell.letter is some(carved) and carved == letter)
-}
-
-pub fn letters_on(cells: [Cell], surface: Surface) -> Letters {
-  claim every letter in 0..26 { result.counts[letter] == times_on(cells, surface, letter) }
-
-  var found = Letters {}
-  for cell in cells {
-    if cell.surface == surface and cell.letter is some(letter) { found.counts[letter] += 1 }
-  }
-
-  found
-}
-
-pub spec fn cells_that_are(cells: [Cell], surface: Surface) -> Int {
-  cells.count(cell => cell.surface == surface)
-}
-
-pub fn count_cells(cells: [Cell], surface: Surface) -> Size {
-  claim result == cells_that_are(cells, surface)
-
-  cells.count(cell => cell.surface == surface)
-}
-
-// The cells that the lichen may grow on.
-pub spec fn open_cells(cells: [Cell]) -> Int {
-  cells_that_are(cells, :bare) + cells_that_are(cells, :damp)
-}
-
-pub spec fn gain(before: [Cell], after: [Cell]) -> Int {
-  cells_that_are(after, :covered) - cells_that_are(before, :covered)
-}
-
-pub fn Plaque.lichen_size(self) -> Size { count_cells(@cells, :covered) }
-
 // The patches where the letter lies on one of those surfaces, in reading order.
 pub fn Plaque.patches_with(self, letter: Letter, surfaces: [Surface]) -> List<Patch> {
   var patches = List<Patch>()
@@ -117,19 +68,7 @@ pub fn Plaque.cells_in(self, patch: Patch) -> [Cell] {
   @cells[patch.index * patch_width..(patch.index + 1) * patch_width]
 }
 
-// Those of the cells that lie in the patch. They needn't reach to its end.
-pub spec fn part_in(cells: [Cell], patch: Patch) -> [Cell] {
-  start = patch.index * patch_width
-  cells[min(start, cells.size)..min(start + patch_width, cells.size)]
-}
-
 fn patch_at(at: Size) -> Patch { Patch { index: at / patch_width } }
-
-pub spec fn same_inscription(before: [Cell], after: [Cell]) -> Bool {
-  before.size == after.size and every at, cell in before {
-    after[at].glyph == cell.glyph and after[at].letter == cell.letter
-  }
-}
 
 pub fn Plaque.water(edit self, patch: Patch) {
   claim same_inscription(old @cells, @cells)
@@ -166,87 +105,6 @@ pub fn Plaque.scrub(edit self, patch: Patch) {
   }
 }
 
-// Covers `vigor` more cells, or as many as are open.
-pub fn Plaque.grow(edit self, vigor: Size, edit rng: random.Rng) {
-  claim same_inscription(old @cells, @cells)
-  claim only_spread(old @cells, @cells)
-  claim damp_came_first(old @cells, @cells)
-  claim gain(old @cells, @cells) == min(vigor, open_cells(old @cells))
-  claim cells_that_are(@cells, :damp) == max(cells_that_are(old @cells, :damp) - vigor, 0)
-
-  for grown in 0..vigor {
-    invariant gain(old @cells, @cells) == grown
-    invariant open_cells(@cells) == open_cells(old @cells) - grown
-
-    at = next_foothold(@cells, edit rng) else return
-    @cells[at].surface = :covered
-  }
-}
-
-// No lichen was lost, and none grew on a scoured cell.
-pub spec fn only_spread(before: [Cell], after: [Cell]) -> Bool {
-  before.size == after.size and every at, cell in before {
-    after[at].surface == cell.surface
-      or (cell.surface is :bare | :damp and after[at].surface is :covered)
-  }
-}
-
-// A dry cell was only covered if no damp one was left.
-pub spec fn damp_came_first(before: [Cell], after: [Cell]) -> Bool {
-  before.size == after.size
-    and (every cell in after { cell.surface is not :damp } or every at, cell in before {
-      if cell.surface is :bare { after[at].surface is :bare }
-    })
-}
-
-// The lichen takes damp cells first, and then creeps out from its edge. If it's fenced in or
-// scrubbed away, a spore settles somewhere new.
-fn next_foothold(cells: [Cell], edit rng: random.Rng) -> Size? {
-  claim if result is some(at) {
-    at < cells.size
-      and (cells[at].surface is :damp
-        or (cells[at].surface is :bare and every cell in cells { cell.surface is not :damp }))
-  }
-
-  claim if result is none { open_cells(cells) == 0 }
-
-  pick(cells, edit rng, at => cells[at].surface is :damp)
-    else pick(cells, edit rng, at => cells[at].surface is :bare and touches_lichen(cells, at))
-    else pick(cells, edit rng, at => cells[at].surface is :bare)
-}
-
-// A carved letter holds the rain, so it's likelier to be picked than blank stone.
-fn pick(cells: [Cell], edit rng: random.Rng, is_wanted: fn(Size) -> Bool) -> Size? {
-  claim if result is some(at) { at < cells.size and is_wanted(at) }
-  claim if result is none {
-    every at in 0..cells.size { not is_wanted(at) }
-  }
-
-  var tickets = List<Size>()
-  for at, cell in cells {
-    invariant every ticket in tickets { ticket < at and is_wanted(ticket) }
-
-    if is_wanted(at) {
-      tickets.grow_by(if cell.letter is none { 1 } else { 3 }, at)
-    }
-  }
-
-  if tickets.is_empty() { return none }
-  tickets[rng.below(tickets.size)]
-}
-
-fn touches_lichen(cells: [Cell], at: Size) -> Bool {
-  column = at % row_width
-  (column > 0 and has_lichen(cells, at - 1))
-    or (column < row_width - 1 and has_lichen(cells, at + 1))
-    or has_lichen(cells, at - row_width)
-    or has_lichen(cells, at + row_width)
-}
-
-fn has_lichen(cells: [Cell], at: Int) -> Bool {
-  cells.get(at) is some(cell) and cell.surface is :covered
-}
-
 // Ends the effects of watering and scrubbing.
 pub fn Plaque.dry_out(edit self) {
   claim same_inscription(old @cells, @cells)
@@ -258,5 +116,17 @@ pub fn Plaque.dry_out(edit self) {
 
   for edit cell in @cells {
     if cell.surface is not :covered { cell.surface = :bare }
+  }
+}
+
+// Those of the cells that lie in the patch. They needn't reach to its end.
+pub spec fn part_in(cells: [Cell], patch: Patch) -> [Cell] {
+  start = patch.index * patch_width
+  cells[min(start, cells.size)..min(start + patch_width, cells.size)]
+}
+
+pub spec fn same_inscription(before: [Cell], after: [Cell]) -> Bool {
+  before.size == after.size and every at, cell in before {
+    after[at].glyph == cell.glyph and after[at].letter == cell.letter
   }
 }
