@@ -15,6 +15,7 @@ pub type Advice =
 // New letters only arrive with the next visit, so the advice is for the answer that it'll have
 // then.
 pub fn after_question(state: Game, topic: Topic) -> Advice? {
+  // The last visit has no advice.
   claim if state.visit == 9 { result is none }
 
   // It's told that it will need letters just when it would be silent, and just those that it'd

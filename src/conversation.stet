@@ -24,20 +24,16 @@ pub fn respond(edit state: Game, line: Str, edit page: Page) -> Outcome {
     }
   }
 
-  // A chore touches only the patches that it names, and one mistyped name cancels it.
-  claim if command.parse(line) is :tend(_, names) { keeps_to_names(old state, state, names) }
-
-  // Only waiting passes time, so a watering or a fence lasts until then.
-  claim if command.parse(line) is not :wait { state.visit == old state.visit }
-
-  // Asking changes nothing but the first words, and other talk changes nothing at all.
-  claim if command.parse(line) is :ask(_) { state.is_same_but_for_first_words(old state) }
-  claim if command.parse(line) is not :wait | :tend(_, _) | :ask(_) { identical(state, old state) }
-
-  // Imagining and planning leave the game as it was, including the dice for the lichen's growth.
-  claim if command.parse(line) is :imagine(_) | :plan(_) {
-    identical(state, old state) and result is :goes_on
+  // What each kind of line may change. Only waiting passes time, so a watering or a fence lasts
+  // until then. The rest, such as imagining and planning, don't even move the dice.
+  claim match command.parse(line) {
+    :wait => true
+    :tend(_, names) => keeps_to_names(old state, state, names) and state.visit == old state.visit
+    :ask(_) => state.is_same_but_for_first_words(old state)
+    else => identical(state, old state)
   }
+
+  claim if result is :ended { command.parse(line) is :wait | :quit }
 
   // A question never ends the game or changes anything else in it, however it's read.
   claim if line.has('?') {
@@ -94,16 +90,6 @@ pub spec fn keeps_to_names(before: Game, after: Game, names: PatchNames) -> Bool
 }
 
 fn tend(edit state: Game, chore: Chore, names: PatchNames, edit page: Page) {
-  claim same_inscription(old state.plaque.cells, state.plaque.cells)
-  claim state.visit == old state.visit
-  claim state.first_words == old state.first_words
-  claim keeps_to_names(old state, state, names)
-  claim every at, before in old state.plaque.cells {
-    if before.surface is :covered and state.plaque.cells[at].surface is not :covered {
-      chore is :scrub and names.hold(old state.plaque, at)
-    }
-  }
-
   patches = names.look_up(state.plaque) else []
   if patches.is_empty() {
     page.say(narrator.naming_hint(state.plaque, chore.name))

@@ -1,4 +1,8 @@
 // One life's visits to the lichen, a decade apart. What happens within a visit is in game/.
+//
+// Claims here and in other modules spell out the rules' numbers on purpose, such as 9 for the last
+// visit, 3 chores, 5 cells to a patch and 2 for a watering. If they used the code's constants, a
+// slip in one would change the claim too. This way it breaks a proof.
 part game/replies, game/first_words, game/chores, proofs/decade, proofs/replying
 
 import random

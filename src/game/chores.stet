@@ -11,13 +11,8 @@ pub fn Game.tend(edit self, chore: Chore, patch: Patch) {
   claim @first_words == old @first_words
   claim same_inscription(old @plaque.cells, @plaque.cells)
 
-  // The lichen loses only what's scrubbed.
-  claim every at, before in old @plaque.cells {
-    is_scrubbed = chore is :scrub and patch.holds(at)
-    if before.surface is :covered and not is_scrubbed { @plaque.cells[at].surface is :covered }
-  }
-
   // Watering wets the patch's open stone, scrubbing clears and fences it, and nothing else changes.
+  // So the lichen loses only what's scrubbed.
   claim if succeeds {
     every at, before in old @plaque.cells {
       @plaque.cells[at].surface
@@ -25,10 +20,11 @@ pub fn Game.tend(edit self, chore: Chore, patch: Patch) {
     }
   }
 
+  // A watering wets one patch's five cells at most.
   claim cells_that_are(@plaque.cells, :damp)
     <= cells_that_are(old @plaque.cells, :damp) + if chore is :water { 5 } else { 0 }
 
-  // A chore is refused only if it's too late for it, or it would change nothing.
+  // A chore is refused just when it's the last visit, it's too dark, or it would change nothing.
   claim succeeds
     == (old @visit < 9 and old @chores_left > 0 and any at, before in old @plaque.cells {
       patch.holds(at) and after_chore(chore, before.surface) != before.surface

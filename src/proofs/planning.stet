@@ -1,4 +1,7 @@
 // Sets a plan against any other waterings. The game never runs this code.
+//
+// The 120 is the patches in the first 20 rows. It's spelled out on purpose, so that a change to
+// `rows_planned` breaks a proof.
 part of planner
 
 import ../plaque { Cell }
