@@ -38,3 +38,17 @@ done
 } | timeout 2 tmp/main --seed 2 \
   | grep -qF 'The town: "leafy. folk take root here now. the dead sleep at last."' \
   || { echo "plan town was too slow, or wrong, with no useful letter to water"; exit 1; }
+
+# The two seconds are promised for an inscription of up to 10 MB. This one has the first 20 rows
+# from above, and then a row for every 13 bytes, since Ⅷ is carved as four letters. Carving it takes
+# a while, so the plan is only asked for, and timed, once the visit has been printed.
+folder=$(mktemp -d)
+trap 'rm -r "$folder"' EXIT
+mkfifo "$folder/go"
+{ printf '%s ' "$inscription"; yes ⅧⅧⅧⅧ | head -n 769184 | tr '\n' ' '; echo
+  decades 8; echo 'find 1'; cat "$folder/go"
+} | tmp/main --seed 1341 | {
+  grep -q 'Name one letter'
+  echo 'plan town' > "$folder/go"
+  timeout 2 grep -q 'it would manage at least this much.'
+} || { echo "plan town was too slow on 10 MB"; exit 1; }

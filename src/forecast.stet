@@ -25,16 +25,20 @@ pub fn Outlook.of(state: Game) -> Outlook {
 
   claim result.is_of(state)
 
+  // A large plaque is nearly all bare, so it's read just once.
   cells = state.plaque.cells
-  covered_letters = letters_on(cells, :covered)
+  touched = cells.filter(cell => cell.surface is not :bare)
+  proof the_rest_are_bare(cells)
+  covered_letters = letters_on(touched, :covered)
+  damp_cells = count_cells(touched, :damp)
   Outlook {
     next_visit: state.visit + 1,
     care: state.care_today,
     covered_letters,
-    covered_or_damp_letters: covered_letters.plus(letters_on(cells, :damp)),
-    covered_cells: count_cells(cells, :covered),
-    damp_cells: count_cells(cells, :damp),
-    open_cells: count_cells(cells, :bare) + count_cells(cells, :damp),
+    covered_or_damp_letters: covered_letters.plus(letters_on(touched, :damp)),
+    covered_cells: count_cells(touched, :covered),
+    damp_cells,
+    open_cells: cells.size - touched.size + damp_cells,
     growth: history.visits[state.visit + 1].vigor + state.extra_growth,
   }
 }

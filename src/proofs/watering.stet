@@ -183,3 +183,7 @@ pub proof fn adding_is_doing(
 
   sums_agree(added, before.plaque.cells, patches)
 }
+
+proof fn the_rest_are_bare(cells: [Cell]) {
+  claim cells_that_are(cells, :bare) == cells.size - cells.count(cell => cell.surface is not :bare)
+}
