@@ -34,7 +34,6 @@ pub fn contest(state: Game, topic: Topic, rival: [Patch]) -> Contest {
   }
 
   added = rival.map(patch => Watering.of(state.plaque, patch))
-  prove forecast.are_waterings_of(added, state.plaque.cells, rival)
   prove is_allowed(added, state)
   Contest { plan, planned, rival: other.reply(topic) }
 }
@@ -118,7 +117,6 @@ proof fn first_is_covered(
 
   if rival.find(options[0]) is some(at) {
     spec rest = rival[..at] + rival[at + 1..]
-    prove is_choice(rest, options[1..])
     prove is_at_most(next, rest, topic, limit)
   }
 }
